@@ -1,0 +1,47 @@
+// Runs the operator's checking command on the layers.
+import exec
+import ./layers { Layer, Layers, State }
+import ./verdict { Finding }
+
+// `command` is a shell line, which finds a layer's file in $1 and its name in $2.
+pub data Checker { command: Text, timeout: Duration }
+
+// How much of a failed command's output to quote. Its last words usually say what's wrong.
+const quoted_bytes = 500
+
+pub fn Checker.check(self, layer: Layer) -> Finding {
+  words = ["-c", "--", @command, "check", exec.path_argument(layer.path), layer.name]
+  options = exec.Start { error: :same_as_output, group: :tree(0s) }
+  var last_words = List<u8>()
+  run = exec.run_streaming(exec.any_program("/bin/sh", words), options, @timeout, chunk => {
+    last_words.extend(chunk)
+    last_words = copy last_words.last_items(quoted_bytes)
+  }) catch e {
+    return :failed("its check didn't finish: {e.reason}")
+  }
+
+  if run.status is :exited(0) { return :passed }
+  said = last_words.trim().utf8_lossy()
+  :failed("its check failed with code {run.code()}{if said.is_empty() { "" } else { ": {said}" }}")
+}
+
+// Checks every layer from scratch. A pass only counts if the file is the same once all the checks
+// are over as it was before the first.
+pub fn Checker.check_all(self, files: Layers) -> List<Finding> {
+  before = files.look()
+  var findings = List<Finding>()
+  for at, layer in files.list() {
+    findings.push(match before[at] {
+      :ready(_) => @check(layer)
+      :not_ready(problem) => :failed(problem.describe())
+    })
+  }
+
+  for at, state in files.look() {
+    if findings[at] is :passed and state != before[at] {
+      findings[at] = :failed("its file changed during the checks")
+    }
+  }
+
+  findings
+}

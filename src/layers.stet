@@ -1,0 +1,73 @@
+// The image layers that the renderer is expected to write, and the state of their files.
+import file_details
+import io
+import system { FileTime }
+import unix
+
+// Several layers may be in one file.
+pub data Layer { name: Text, path: Path }
+
+// Tells one version of a file from the next.
+pub data Stamp { device: Int, inode: Int, size: Int, modified: FileTime, changed: FileTime }
+
+pub type State = ready(Stamp) | not_ready(Problem)
+
+pub type Problem = missing | not_a_file | empty | left_over | open | unreadable(system.FsError)
+
+pub fn Problem.describe(self) -> Text {
+  match self {
+    :missing => "its file is missing"
+    :not_a_file => "its path isn't a regular file"
+    :empty => "its file is empty"
+    :left_over => "its file hasn't been written since the render began"
+    :open => "its file is open for writing"
+    :unreadable(reason) => "its file can't be examined: {reason}"
+  }
+}
+
+// `earlier` is the file that was there before the renderer started.
+type Expected { layer: Layer, earlier: Stamp? }
+
+pub type Layers { expected: List<Expected> }
+
+// Call this before the renderer starts. It fails if it can't tell what's already there.
+pub fn Layers.new(layers: [Layer]) -> Layers {
+  Layers {
+    expected: layers.map(layer => {
+      Expected { layer, earlier: file_details.metadata(layer.path, true).map(file => stamp(file)) }
+    }),
+  }
+}
+
+pub fn Layers.list(self) -> List<Layer> { @expected.map(expected => expected.layer) }
+
+// Returns each layer's state, in the order of `list`.
+pub fn Layers.look(self) -> List<State> {
+  @expected.map(expected => expected.state() catch e { :not_ready(:unreadable(e.reason)) })
+}
+
+fn Expected.state(self) -> State {
+  file = file_details.metadata(@layer.path, true) else return :not_ready(:missing)
+  if file.kind is not :file { return :not_ready(:not_a_file) }
+  now = stamp(file)
+  if @earlier is some(earlier) and not is_rewritten(earlier, now) { return :not_ready(:left_over) }
+  if file.size == 0 { return :not_ready(:empty) }
+  if io.is_open_for_writing(@layer.path) == true { return :not_ready(:open) }
+  :ready(now)
+}
+
+fn stamp(file: unix.Metadata) -> Stamp {
+  Stamp {
+    device: file.device,
+    inode: file.inode,
+    size: file.size,
+    modified: file.modified,
+    changed: file.changed,
+  }
+}
+
+// This ignores `changed` and `device`, since neither a chmod nor a share that's mounted again makes
+// an old frame new.
+fn is_rewritten(earlier: Stamp, now: Stamp) -> Bool {
+  now.inode != earlier.inode or now.size != earlier.size or now.modified != earlier.modified
+}

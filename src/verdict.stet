@@ -1,0 +1,49 @@
+// Decides what to report, from how the renderer ended and what was found in its layers afterward.
+
+pub type Outcome = finished | hung_after_success | incomplete
+
+pub type Ending =
+  | exited(Int)   // It exited by itself, with this code.
+  | crashed(Int)  // It died of this signal, which wrapup didn't send.
+  | forced        // It hung, and wrapup killed it and saw all of its processes go.
+  | lost          // Its exit status couldn't be collected.
+  | not_started(Text)
+
+// What the last check of one layer found.
+pub type Finding = passed | failed(Text)
+
+pub fn outcome(ending: Ending, findings: [Finding]) -> Outcome {
+  claim (result is :finished) == (ending == :exited(0) and all_passed(findings))
+  claim (result is :hung_after_success) == (ending is :forced and all_passed(findings))
+
+  // However the renderer ended, one bad layer is enough to spoil the frame.
+  claim every finding in findings {
+    if finding is :failed(_) { result is :incomplete }
+  }
+
+  if findings.any(finding => finding is not :passed) { return :incomplete }
+  match ending {
+    :exited(0) => :finished
+    :forced => :hung_after_success
+    :exited(_) | :crashed(_) | :lost | :not_started(_) => :incomplete
+  }
+}
+
+spec fn all_passed(findings: [Finding]) -> Bool {
+  every finding in findings { finding is :passed }
+}
+
+pub fn Ending.describe(self) -> Text {
+  match self {
+    :exited(code) => "the renderer exited with code {code}"
+    :crashed(signal) => "the renderer died of signal {signal}"
+    :forced => "the renderer hung after its work was done, and was ended"
+    :lost => "the renderer's exit status was lost"
+    :not_started(why) => "the renderer didn't start: {why}"
+  }
+}
+
+expect outcome(:exited(0), [:passed, :passed]) == :finished
+expect outcome(:forced, [:passed, :passed]) == :hung_after_success
+expect outcome(:forced, [:passed, :failed("it's missing")]) == :incomplete
+expect outcome(:crashed(11), [:passed]) == :incomplete

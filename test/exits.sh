@@ -1,0 +1,38 @@
+#!/bin/sh
+# Renderers that end by themselves.
+set -eu
+. "$(dirname "$0")/helpers.sh"
+
+begin "a normal finish"
+wrapup sh -c 'echo END > a; echo END > b'
+expect_outcome 0 finished
+
+begin "a truncated layer"
+wrapup sh -c 'echo END > a; echo EN > b'
+expect_outcome 1 incomplete
+expect_text err 'layer depth: its check failed with code 1'
+
+begin "a layer from an earlier attempt, whose mode is changed"
+echo END > b
+wrapup sh -c 'echo END > a; chmod 600 b'
+expect_outcome 1 incomplete
+expect_text err "layer depth: its file hasn't been written"
+
+begin "a crash"
+wrapup sh -c 'echo END > a; echo END > b; kill -KILL $$'
+expect_outcome 1 incomplete
+expect_text err 'died of signal 9'
+
+begin "a renderer that doesn't exist"
+wrapup ./nothing
+expect_outcome 1 incomplete
+expect_text err "didn't start"
+
+begin "a helper that writes after the first process has exited"
+wrapup sh -c 'echo END > a; (sleep 1; echo END > b) &'
+expect_outcome 0 finished
+
+begin "odd names reach the renderer and the check unchanged"
+odd=$(printf -- '-x $(y)=\377')
+wrapup --layer "odd=$odd" sh -c 'for file in a b "$1"; do echo END > "./$file"; done' sh "$odd"
+expect_outcome 0 finished
