@@ -1,7 +1,9 @@
 // These tests run the real main on a simulated machine, in simulated time.
 import exec { Script }
 import tasks
-import server/scenarios { HostProcess, run_command, start_command, write_file }
+import server/scenarios {
+  HostProcess, main_host, read_file, run_command, start_command, write_file,
+}
 
 with scenarios
 
@@ -103,5 +105,43 @@ test "a wrong command line starts nothing" {
   on_farm(() => {
     expect run_command(line).exit_code == 2
     expect Exec.calls.is_empty()
+  })
+}
+
+test "the report says incomplete until the render is over, and then lists each layer" {
+  on_farm(() => {
+    write_file("report.json", `{"outcome":"finished"}`)
+    wrapup = start_render(exits_with(0), "--report report.json")
+    expect read_file("report.json")
+      == `{"outcome":"incomplete","reason":"wrapup is still running, or was killed","layers":[]}`
+        + "\n"
+
+    write_file("beauty.exr", "beauty")
+    expect wrapup.wait_for_exit(1m) == 1
+    expect read_file("report.json")
+      == `{"outcome":"incomplete","reason":"the renderer exited with code 0","renderer_exit_code":0,`
+        + `"layers":[{"name":"beauty","file":"beauty.exr","passed":true},`
+        + `{"name":"depth","file":"depth.exr","passed":false,"problem":"its file is missing"}]}`
+        + "\n"
+  })
+}
+
+test "a report that can't be saved, or would replace a layer, is refused before the render" {
+  path = each("nowhere/report.json", "./depth.exr", "beauty.exr")
+  on_farm(() => {
+    write_file("depth.exr", "depth")
+    expect run_command("{job} --report {path} render").exit_code == 2
+    expect Exec.calls.is_empty()
+    expect read_file("depth.exr") == "depth" and read_file("beauty.exr") is none
+  })
+}
+
+test "a report that's lost at the end has an exit code of its own" {
+  on_farm(() => {
+    wrapup = start_render(exits_with(0), "--report report.json")
+    write_layers()
+    main_host().edit_disk(disk => { disk.free_bytes = 0 })
+    expect wrapup.wait_for_exit(1m) == 3
+    expect wrapup.stderr().contains("wrapup: finished: ")
   })
 }
