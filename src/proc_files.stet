@@ -1,0 +1,68 @@
+// Parses the files in Linux's /proc, as proc(5) describes them. Each parser returns none for text
+// that it doesn't understand.
+
+// The parts of /proc/PID/stat that matter here. `wait_status` is 0 unless it has exited and failed.
+pub data Status { parent: Int, start_time: Int, is_exiting: Bool, is_dead: Bool, wait_status: Int }
+
+const exiting_flag = 4  // the kernel's PF_EXITING
+
+pub fn parse_status(text: [u8]) -> Status? {
+  // The second field is a name in parentheses, which may hold anything.
+  (_, some(rest)) = text.cut_last(')') else return none
+  fields = rest.words().list()
+  if fields.size < 50 { return none }
+
+  // The first thread also shows as a zombie when it has exited and others are still running.
+  is_zombie = fields[0] == "Z".bytes or fields[0] == "X".bytes
+  threads = try fields[17].to_int()
+  flags = try fields[6].to_int()
+  Status {
+    parent: try fields[1].to_int(),
+    start_time: try fields[19].to_int(),
+    is_exiting: is_zombie or (flags & exiting_flag) != 0,
+    is_dead: is_zombie and threads <= 1,
+    wait_status: try fields[49].to_int(),
+  }
+}
+
+// The write counters in /proc/PID/io, which include those of the children that it has waited for.
+// Only `by_calls` sees a pipe or a disk in memory, and only `to_storage` sees a mapped file.
+pub data Counters { by_calls: Size = 0, to_storage: Size = 0 }
+
+pub fn parse_counters(text: [u8]) -> Counters? {
+  Counters {
+    by_calls: try Size.of(try number_after("wchar:", text, 10)),
+    to_storage: try Size.of(try number_after("write_bytes:", text, 10)),
+  }
+}
+
+// Reads /proc/PID/fdinfo/FD.
+pub fn parse_is_writable(text: [u8]) -> Bool? {
+  access_mode = (try number_after("flags:", text, 8)) & 3
+  access_mode != 0
+}
+
+// Reads /proc/PID/maps, and returns the inodes of the files that can be changed through a mapping.
+pub fn parse_writable_mappings(text: [u8]) -> List<Int>? {
+  var inodes = List<Int>()
+  for line in text.split('\n') {
+    // Shared memory that has no name also counts as deleted.
+    if line.is_empty() or line.ends_with(" (deleted)") { continue }
+    [_, permissions, _, _, inode, ..] = line.words().list() else return none
+    if permissions.has('w') and permissions.has('s') { inodes.push(Int.wrap(try inode.to_u64())) }
+  }
+
+  inodes
+}
+
+fn number_after(label: Str, text: [u8], radix: Int) -> Int? {
+  require radix is 8 | 10
+
+  for line in text.split('\n') {
+    if line.strip_prefix(label) is some(value) {
+      return Int.of(try value.trim().parse_digits(radix))
+    }
+  }
+
+  none
+}

@@ -1,0 +1,46 @@
+fn stat_line(name: Str, state: Str, flags: Int, threads: Int, wait_status: Int) -> Text {
+  "2342 ({name}) {state} 2341 2342 1420 0 -1 {flags} 75 78 0 0 0 0 0 0 20 0 {threads} 0 27289 0 0 "
+    + "18446744073709551615 0 0 0 0 0 0 0 0 65538 1 0 0 17 0 0 0 0 0 0 0 0 0 0 0 0 0 {wait_status}\n"
+}
+
+test "no name can be mistaken for a process's other fields" (name: Text) {
+  expect parse_status(stat_line("{name}) Z 1 (", "S", 4194304, 8, 0))
+    == Status { parent: 2341, start_time: 27289, is_exiting: false, is_dead: false, wait_status: 0 }
+}
+
+test "a process is dead only when its last thread is" {
+  expect parse_status(stat_line("sh", "Z", 4227084, 1, 768))
+    is some(Status { is_dead: true, wait_status: 768, .. })
+  expect parse_status(stat_line("sh", "Z", 4227084, 2, 0))
+    is some(Status { is_exiting: true, is_dead: false, .. })
+  expect parse_status(stat_line("sh", "D", 4194308, 1, 0))
+    is some(Status { is_exiting: true, is_dead: false, .. })
+}
+
+expect parse_status("2342 (sh) S 2341") is none
+
+expect parse_counters("rchar: 1\nwchar: 20\ncancelled_write_bytes: 7\nwrite_bytes: 4096\n")
+  == Counters { by_calls: 20, to_storage: 4096 }
+
+expect parse_counters("rchar: 1\nwchar: 20\n") is none
+
+expect parse_is_writable("pos:\t0\nflags:\t0100001\nmnt_id:\t32\n") == true
+expect parse_is_writable("pos:\t0\nflags:\t02100002\n") == true
+expect parse_is_writable("pos:\t9\nflags:\t02100000\n") == false
+expect parse_is_writable("") is none
+
+test "only a shared, writable mapping can change a file" {
+  maps = """
+    561cd53cd000-561cd53ce000 rw-p 0001e000 fe:00 11      /usr/bin/dash
+    7f0000000000-7f0000001000 r--s 00000000 fe:00 12      /show/texture.tx
+    7f0000001000-7f0000002000 rw-s 00000000 00:2f 13      /show/my frame.exr
+    7f0000002000-7f0000003000 rw-s 00000000 00:01 14      /dev/zero (deleted)
+    7f0000003000-7f0000004000 rw-p 00000000 00:00 0
+    """
+  expect parse_writable_mappings(maps) == [13]
+}
+
+test "no text makes a parser panic" (text: List<u8>) {
+  _ = (parse_status(text), parse_counters(text))
+  _ = (parse_is_writable(text), parse_writable_mappings(text))
+}
