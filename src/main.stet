@@ -1,25 +1,28 @@
-// wrapup --layer NAME=FILE... --check COMMAND [OPTIONS] RENDERER [ARGUMENT...]
+// wrapup --layer NAME=FILE... --done TEXT... --check COMMAND [OPTIONS] RENDERER [ARGUMENT...]
 import cli
 import error
 import io
+import system
 import ./checker { Checker }
 import ./layers { Layer, Layers }
-import ./renderer { Launch, NotStarted, Renderer }
+import ./renderer { Launch }
 import ./report { Report }
-import ./verdict { Ending }
+import ./supervisor { Plan }
 
 // Runs a renderer, and ends it if it hangs after its work is done.
 data Options {
   layer: List<(Text, cli.File)>,  // an expected layer and its file, once for each layer
+  done: List<NotBlank>,           // text that the renderer prints when it's done; any one will do
   check: NotBlank,                // a shell line that exits with 0 if file $1 has a good layer $2
   check_timeout: Period = 5m,     // the time limit for checking one layer
   report: cli.File?,              // where to save a report in JSON
   renderer: cli.Setting,
   arguments: cli.Rest,
-} where layer.size > 0, "--layer is needed"
+} where layer.size > 0, "--layer is needed", done.size > 0, "--done is needed"
 
 Options is cli.Cli {
   layer as "--layer NAME=FILE"
+  done as "--done TEXT"
   check as "--check COMMAND"
   renderer as "RENDERER"
   arguments as "ARGUMENT"
@@ -27,11 +30,6 @@ Options is cli.Cli {
 
 type NotBlank = Text where not it.is_blank(), "can't be blank"
 type Period = Duration where it > 0s, "has to be more than 0s"
-
-fn render(launch: Launch) -> Ending {
-  running = Renderer.start(launch) catch NotStarted(e) { return :not_started(e.why) }
-  running.wait()
-}
 
 const wrong_setup: u8 = 2
 const report_lost: u8 = 3
@@ -56,7 +54,11 @@ fn main() -> u8 {
     return io.report(wrong_setup, "wrapup: {e}")
   }
 
-  ending = render(Launch { program: options.renderer.text(), arguments: options.arguments.texts() })
+  ending = supervisor.render(Plan {
+    launch: Launch { program: options.renderer.text(), arguments: options.arguments.texts() },
+    messages: options.done.map(message => system.raw_name_bytes(message)),
+  })
+
   findings = Checker { command: options.check, timeout: options.check_timeout }.check_all(files)
   summary = Report.new(ending, expected, findings)
   summary.log()

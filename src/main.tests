@@ -1,5 +1,5 @@
 // These tests run the real main on a simulated machine, in simulated time.
-import exec { Script }
+import exec { Script, ScriptStep }
 import tasks
 import server/scenarios {
   HostProcess, main_host, read_file, run_command, start_command, write_file,
@@ -7,7 +7,7 @@ import server/scenarios {
 
 with scenarios
 
-const job = "--layer beauty=beauty.exr --layer depth=depth.exr --check exrcheck"
+const job = "--layer beauty=beauty.exr --layer depth=depth.exr --done DONE --check exrcheck"
 
 // Runs a scene on a machine where every check takes a second and passes.
 fn on_farm(scene: fn()) {
@@ -101,7 +101,14 @@ test "a layer that changes after its check, while another is checked, doesn't pa
 }
 
 test "a wrong command line starts nothing" {
-  line = each("--check c render", "--layer a=a render", "{job}", "{job} --check-timeout 0s render")
+  line = each(
+    "--done d --check c render",
+    "--layer a=a --done d render",
+    "--layer a=a --check c render",
+    "{job} --done= render",
+    "{job}",
+    "{job} --check-timeout 0s render",
+  )
   on_farm(() => {
     expect run_command(line).exit_code == 2
     expect Exec.calls.is_empty()
@@ -143,5 +150,24 @@ test "a report that's lost at the end has an exit code of its own" {
     main_host().edit_disk(disk => { disk.free_bytes = 0 })
     expect wrapup.wait_for_exit(1m) == 3
     expect wrapup.stderr().contains("wrapup: finished: ")
+  })
+}
+
+test "the renderer's output is passed on, and a message may come in pieces on either stream" {
+  on_farm(() => {
+    steps: List<ScriptStep> = [
+      :stdout("50%\rALL"),
+      :stderr("DO"),
+      :sleep(5s),
+      :stderr("NE\n"),
+      :sleep(5s),
+      :stdout("bye"),
+    ]
+    wrapup = start_render(Script { steps }, "--done ALLDO")
+    write_layers()
+    expect wrapup.stderr() == "DO"
+    expect wrapup.wait_for_exit(1m) == 0
+    expect wrapup.stdout() == "50%\rALLbye"
+    expect wrapup.stderr().starts_with("DONE\nwrapup: the renderer says that it's done\n")
   })
 }

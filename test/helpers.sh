@@ -19,7 +19,8 @@ begin() {
 # Runs wrapup on the layers in the files a and b, and saves what it prints in out and err.
 wrapup() {
   code=0
-  timeout 60 "$PROGRAM" --layer beauty=a --layer depth=b --check "$check" "$@" > out 2> err || code=$?
+  timeout 60 "$PROGRAM" --layer beauty=a --layer depth=b --done DONE --check "$check" "$@" \
+    > out 2> err || code=$?
 }
 
 expect_text() { grep -qF -- "$2" "$1" || die "expected '$2' in $1"; }

@@ -1,0 +1,53 @@
+// Passes the renderer's output on unchanged, and looks in it for a completion message.
+import io
+import net { ConnId }
+import tasks
+import unix
+import ./messages { Finder }
+import ./report { say }
+
+// What the tasks that relay the two streams share with the one that watches the renderer.
+pub shared port Output = Progress { has_message, note_message }
+
+pub type Progress { was_message_seen: Bool = false }
+
+pub fn Progress.new() -> Progress { Progress {} }
+
+fn Progress.has_message(self) -> Bool { @was_message_seen }
+fn Progress.note_message(edit self) { @was_message_seen = true }
+
+pub type Destination = stdout | stderr
+
+const piece_bytes = 65536
+
+// Relays until the stream ends. If the task is canceled, it still relays what has already arrived.
+pub fn run(source: ConnId, destination: Destination, take finder: Finder) {
+  var has_warned = false
+  while next_piece(source) is some(piece) {
+    if not Output.has_message() and finder.feed(piece) { Output.note_message() }
+
+    // Losing the log mustn't cost the frame, so the stream is read to its end whatever happens.
+    tasks.uncanceled(forever, () => write(destination, piece)) catch e {
+      if not has_warned { say("some of the renderer's output was lost: {e}") }
+      has_warned = true
+    }
+  }
+}
+
+fn next_piece(source: ConnId) -> List<u8>? {
+  var piece = List<u8>()
+  if Net.read(source, edit piece, piece_bytes) is :canceled | :timed_out {
+    _ = Net.read_some(source, edit piece, piece_bytes)
+  }
+
+  if piece.is_empty() { none } else { piece }
+}
+
+fn write(destination: Destination, piece: [u8]) {
+  match destination {
+    :stdout => io.write_stdout(piece)
+    :stderr => if Stderr.write(piece) is :failed(reason) {
+      fail io.Error { path: "stderr", reason }
+    }
+  }
+}

@@ -1,0 +1,38 @@
+#!/bin/sh
+# The renderer's output, and readers of it that misbehave.
+set -eu
+. "$(dirname "$0")/helpers.sh"
+
+# Like wrapup, but leaves the streams alone, and saves the exit code in the file code.
+piped() {
+  code=0
+  timeout 60 "$PROGRAM" --layer beauty=a --done DONE --check "$check" "$@" || code=$?
+  echo "$code" > code
+}
+
+begin "binary output is passed on whole, to a reader that's late"
+head -c 100000 /dev/urandom > noise
+piped sh -c 'cat noise; echo END > a' 2> err | { sleep 7; cat > out; }
+code=$(cat code)
+expect_outcome 0 finished
+cmp noise out
+
+begin "a gigabyte with no line break"
+piped sh -c 'head -c 1000000000 /dev/zero; echo END > a' 2> err | wc -c > out
+code=$(cat code)
+expect_outcome 0 finished
+expect_text out 1000000000
+
+begin "the log's reader goes away"
+piped --report err sh -c 'sleep 1; seq 100000; seq 100000 >&2; echo END > a' 2>&1 | true
+[ "$(cat code)" = 0 ] || die "it exited with $(cat code)"
+expect_text err '"outcome":"finished"'
+
+begin "the log's disk is full"
+piped sh -c 'seq 100000; echo END > a' > /dev/full 2> err
+expect_outcome 0 finished
+expect_text err 'output was lost'
+
+begin "a renderer that closes its output and works on"
+piped sh -c 'exec >&- 2>&-; sleep 1; echo END > a' 2> err
+expect_outcome 0 finished
