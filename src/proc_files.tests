@@ -1,19 +1,16 @@
-fn stat_line(name: Str, state: Str, flags: Int, threads: Int, wait_status: Int) -> Text {
-  "2342 ({name}) {state} 2341 2342 1420 0 -1 {flags} 75 78 0 0 0 0 0 0 20 0 {threads} 0 27289 0 0 "
-    + "18446744073709551615 0 0 0 0 0 0 0 0 65538 1 0 0 17 0 0 0 0 0 0 0 0 0 0 0 0 0 {wait_status}\n"
-}
+import ./fake_proc { stat_line }
 
 test "no name can be mistaken for a process's other fields" (name: Text) {
-  expect parse_status(stat_line("{name}) Z 1 (", "S", 4194304, 8, 0))
+  expect parse_status(stat_line(2341, name: "{name}) Z 1 (", threads: 8))
     == Status { parent: 2341, start_time: 27289, is_exiting: false, is_dead: false, wait_status: 0 }
 }
 
 test "a process is dead only when its last thread is" {
-  expect parse_status(stat_line("sh", "Z", 4227084, 1, 768))
+  expect parse_status(stat_line(1, "Z", wait_status: 768))
     is some(Status { is_dead: true, wait_status: 768, .. })
-  expect parse_status(stat_line("sh", "Z", 4227084, 2, 0))
+  expect parse_status(stat_line(1, "Z", threads: 2))
     is some(Status { is_exiting: true, is_dead: false, .. })
-  expect parse_status(stat_line("sh", "D", 4194308, 1, 0))
+  expect parse_status(stat_line(1, "D", flags: 4194308))
     is some(Status { is_exiting: true, is_dead: false, .. })
 }
 

@@ -1,0 +1,64 @@
+import system { FakeDisk }
+import ./fake_proc { add_process, open_file, remove_process, set_status, set_written, stat_line }
+
+with Fs, Disk, FileInfo, FileControl = FakeDisk.new()
+
+// Below the tracker, 10, are the renderer, its child and an orphan. Process 20 is a stranger.
+fn add_family() {
+  for (pid, parent) in [(10, 1), (11, 10), (12, 11), (13, 10), (20, 1)] { add_process(pid, parent) }
+}
+
+fn is_open(name: Str) -> Bool {
+  file = io.stat("./{name}") else panic("the test made it")
+  Survey.of(11).open_files.has(file.device, file.inode)
+}
+
+test "a survey has children and orphans, but no strangers or zombies" {
+  add_family()
+  add_process(14, 12)
+  set_status(14, stat_line(12, "Z"))
+  expect Survey.of(11).processes().map(process => process.pid).sorted() == [11, 12, 13]
+}
+
+test "only the renderer's writable descriptors and mappings make a file open" {
+  add_family()
+  for name in ["written", "read", "mapped", "foreign"] { io.save("./{name}", "x") }
+  open_file(13, 3, "written", true)
+  open_file(11, 3, "read", false)
+  open_file(20, 3, "foreign", true)
+  inode = io.stat("mapped")?.inode else panic("it was just saved")
+  io.save("/proc/12/maps", "1000-2000 rw-s 00000000 00:2f {inode} /here/mapped\n")
+  expect ["written", "read", "mapped", "foreign"].filter(name => is_open(name))
+    == ["written", "mapped"]
+}
+
+test "a process that exits doesn't hide what the others wrote" {
+  add_family()
+  set_written(13, 5000)
+  earlier = Survey.of(11)
+  remove_process(13)
+  set_written(11, 30, 10)
+  set_written(12, 0, 400)
+  add_process(14, 11)
+  set_written(14, 2)
+  set_written(20, 9999)
+  expect Survey.of(11).written_since(earlier) == 432
+}
+
+test "a process that can't be inspected fails the survey" {
+  add_family()
+  io.save(each<Path>("/proc/12/io", "/proc/12/maps", "/proc/12/stat"), "nonsense")
+  expect Survey.of(11) fails io.Error { reason: :invalid, .. }
+}
+
+test "a process is gone once it's dead or its id is reused, and not while it's exiting" {
+  add_family()
+  process = ProcessId { pid: 12, start_time: 27289 }
+  expect not is_gone(process) and is_gone(ProcessId { pid: 12, start_time: 5 })
+  set_status(12, stat_line(11, "D", flags: 4))
+  expect not is_gone(process) and Survey.of(11).processes().has(process)
+  set_status(12, stat_line(11, "Z"))
+  expect is_gone(process)
+  remove_process(12)
+  expect is_gone(process)
+}
