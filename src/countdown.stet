@@ -19,7 +19,8 @@ pub type Phase =
   | rejected(retry_in: Duration)
   | in_grace(time_left: Duration, bytes_left: Size)
 
-pub type Step = wait | check_layers | end_renderer
+// `restart_grace` means that the renderer isn't known to be idle, though its layers are unchanged.
+pub type Step = wait | restart_grace | check_layers | end_renderer
 
 // `allowance` is how many bytes the renderer may write in a grace period and still count as idle,
 // since a hung one often goes on logging. `layers` is what the latest look saw.
@@ -54,7 +55,7 @@ pub fn Countdown.observe(edit self, look: Look) -> Step {
         if look.elapsed >= time_left { :end_renderer } else { :wait }
       } else {
         @phase = :in_grace(@grace, @allowance)
-        :wait
+        :restart_grace
       }
     }
   }

@@ -36,7 +36,7 @@ test "a write in the last moment needs a new check and a whole new grace period"
 test "small writes elsewhere add up" {
   var countdown = in_grace()
   logging = Look { ..idle(), written: 40 }
-  expect countdown.steps([logging, logging, logging]) == [:wait, :wait, :wait]
+  expect countdown.steps([logging, logging, logging]) == [:wait, :wait, :restart_grace]
   expect countdown.steps([logging, logging, idle()]) == [:wait, :wait, :end_renderer]
 }
 

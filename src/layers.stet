@@ -3,6 +3,7 @@ import file_details
 import io
 import system { FileTime }
 import unix
+import ./processes { OpenFiles }
 
 // Several layers may be in one file.
 pub data Layer { name: Text, path: Path }
@@ -42,16 +43,21 @@ pub fn Layers.new(layers: [Layer]) -> Layers {
 pub fn Layers.list(self) -> List<Layer> { @expected.map(expected => expected.layer) }
 
 // Returns each layer's state, in the order of `list`.
-pub fn Layers.look(self) -> List<State> {
-  @expected.map(expected => expected.state() catch e { :not_ready(:unreadable(e.reason)) })
+pub fn Layers.look(self, open_files: OpenFiles = OpenFiles.empty()) -> List<State> {
+  @expected.map(expected => expected.state(open_files) catch e {
+    :not_ready(:unreadable(e.reason))
+  })
 }
 
-fn Expected.state(self) -> State {
+fn Expected.state(self, open_files: OpenFiles) -> State {
   file = file_details.metadata(@layer.path, true) else return :not_ready(:missing)
   if file.kind is not :file { return :not_ready(:not_a_file) }
   now = stamp(file)
   if @earlier is some(earlier) and not is_rewritten(earlier, now) { return :not_ready(:left_over) }
   if file.size == 0 { return :not_ready(:empty) }
+  if open_files.has(file.device, file.inode) { return :not_ready(:open) }
+
+  // This also sees writers that the renderer didn't start, but only on a local disk.
   if io.is_open_for_writing(@layer.path) == true { return :not_ready(:open) }
   :ready(now)
 }

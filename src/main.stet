@@ -12,10 +12,13 @@ import ./supervisor { Plan }
 // Runs a renderer, and ends it if it hangs after its work is done.
 data Options {
   layer: List<(Text, cli.File)>,  // an expected layer and its file, once for each layer
-  done: List<NotBlank>,           // text that the renderer prints when it's done; any one will do
-  check: NotBlank,                // a shell line that exits with 0 if file $1 has a good layer $2
-  check_timeout: Period = 5m,     // the time limit for checking one layer
-  report: cli.File?,              // where to save a report in JSON
+  done: List<NotBlank>,  // text that the renderer prints when it's done; any one will do
+  check: NotBlank,  // a shell line that exits with 0 if file $1 has a good layer $2
+  grace: Period = 2m,  // how long a finished renderer has to be quiet before it's ended
+  write_allowance: Size = 1048576,  // what it may write elsewhere in that time and still be quiet
+  check_timeout: Period = 5m,  // the time limit for checking one layer
+  kill_timeout: Period = 5m,  // how long to wait for a killed renderer to go
+  report: cli.File?,  // where to save a report in JSON
   renderer: cli.Setting,
   arguments: cli.Rest,
 } where layer.size > 0, "--layer is needed", done.size > 0, "--done is needed"
@@ -24,12 +27,24 @@ Options is cli.Cli {
   layer as "--layer NAME=FILE"
   done as "--done TEXT"
   check as "--check COMMAND"
+  write_allowance as "--write-allowance BYTES"
   renderer as "RENDERER"
   arguments as "ARGUMENT"
 }
 
 type NotBlank = Text where not it.is_blank(), "can't be blank"
 type Period = Duration where it > 0s, "has to be more than 0s"
+
+fn Options.plan(self) -> Plan {
+  Plan {
+    launch: Launch { program: @renderer.text(), arguments: @arguments.texts() },
+    messages: @done.map(message => system.raw_name_bytes(message)),
+    checker: Checker { command: @check, timeout: @check_timeout },
+    grace: @grace,
+    write_allowance: @write_allowance,
+    kill_timeout: @kill_timeout,
+  }
+}
 
 const wrong_setup: u8 = 2
 const report_lost: u8 = 3
@@ -54,12 +69,9 @@ fn main() -> u8 {
     return io.report(wrong_setup, "wrapup: {e}")
   }
 
-  ending = supervisor.render(Plan {
-    launch: Launch { program: options.renderer.text(), arguments: options.arguments.texts() },
-    messages: options.done.map(message => system.raw_name_bytes(message)),
-  })
-
-  findings = Checker { command: options.check, timeout: options.check_timeout }.check_all(files)
+  plan = options.plan()
+  ending = supervisor.render(plan, files)
+  findings = plan.checker.check_all(files)
   summary = Report.new(ending, expected, findings)
   summary.log()
   if report_path is some(path) {

@@ -1,6 +1,8 @@
 // These tests run the real main on a simulated machine, in simulated time.
 import exec { Script, ScriptStep }
 import tasks
+import unix
+import ./fake_proc
 import server/scenarios {
   HostProcess, main_host, read_file, run_command, start_command, write_file,
 }
@@ -64,25 +66,28 @@ table Flaw   | why: Str {
   slow_check | "its check didn't finish: it timed out"
 }
 
+fn write_flawed_layers(flaw: Flaw) {
+  write_file("beauty.exr", "beauty")
+  match flaw {
+    :missing | :left_over => {}
+    :empty => write_file("depth.exr", "")
+    :damaged => {
+      write_file("depth.exr", "dep")
+      Exec.register("/bin/sh", Script { code: 3, steps: [:stdout("bad scanline\n")] }, ["depth"])
+    }
+    :slow_check => {
+      write_file("depth.exr", "depth")
+      Exec.register("/bin/sh", Script { steps: [:sleep(1h)] }, ["depth"])
+    }
+  }
+}
+
 test "one flawed layer makes the render incomplete" {
   flaw = each(Flaw.all)
   on_farm(() => {
     if flaw is :left_over { write_file("depth.exr", "depth") }
     wrapup = start_render(exits_with(0))
-    write_file("beauty.exr", "beauty")
-    match flaw {
-      :missing | :left_over => {}
-      :empty => write_file("depth.exr", "")
-      :damaged => {
-        write_file("depth.exr", "dep")
-        Exec.register("/bin/sh", Script { code: 3, steps: [:stdout("bad scanline\n")] }, ["depth"])
-      }
-      :slow_check => {
-        write_file("depth.exr", "depth")
-        Exec.register("/bin/sh", Script { steps: [:sleep(1h)] }, ["depth"])
-      }
-    }
-
+    write_flawed_layers(flaw)
     expect wrapup.wait_for_exit(10m) == 1
     expect wrapup.stderr().lines()
       == ["wrapup: layer depth: {flaw.why}", "wrapup: incomplete: the renderer exited with code 0"]
@@ -169,5 +174,162 @@ test "the renderer's output is passed on, and a message may come in pieces on ei
     expect wrapup.wait_for_exit(1m) == 0
     expect wrapup.stdout() == "50%\rALLbye"
     expect wrapup.stderr().starts_with("DONE\nwrapup: the renderer says that it's done\n")
+  })
+}
+
+const tracker = 100
+const renderer_pid = unix.first_child_pid + 1  // The simulator gives the first to wrapup.
+
+fn on_host(f: fn()) { main_host().run_function(f) }
+
+// Starts a renderer that prints this and then hangs. The grace period is 20 s.
+fn start_hang(message: Str = "DONE") -> HostProcess {
+  on_host(() => fake_proc.add_process(renderer_pid, tracker))
+  start_render(Script { steps: [:stdout(message), :sleep(24h)] }, "--grace 20s")
+}
+
+fn was_killed() -> Bool {
+  not main_host().run_function(() => Process.is_alive(renderer_pid))
+}
+
+fn expect_left_alone(time: Duration = 1m) {
+  pass_time(time)
+  expect not was_killed()
+}
+
+// The grace period may first wait for a round of checks that was under way (2 s), a new round (2 s)
+// and four looks (1 s).
+fn expect_kill_after_grace() {
+  expect_left_alone(19.9s)
+  pass_time(5.1s)
+  expect was_killed()
+}
+
+fn expect_success_after_grace(wrapup: HostProcess) {
+  expect_kill_after_grace()
+  on_host(() => fake_proc.remove_process(renderer_pid))
+  expect wrapup.wait_for_exit(5s) == 0
+  expect wrapup.stderr().contains("wrapup: hung_after_success: ")
+}
+
+test "a renderer that's done and hangs is ended, and its layers are checked again once it's gone" {
+  on_farm(() => {
+    wrapup = start_hang()
+    write_layers()
+    expect_kill_after_grace()
+    pass_time(1m)
+    expect Exec.calls.size == 3
+    on_host(() => fake_proc.remove_process(renderer_pid))
+    expect wrapup.wait_for_exit(5s) == 0
+    expect Exec.calls[3..] == Exec.calls[1..3]
+    expect wrapup.stderr().lines() == [
+      "wrapup: the renderer says that it's done",
+      "wrapup: waiting for layer beauty: its file is missing",
+      "wrapup: every layer passes its check, so a grace period of 20s begins",
+      "wrapup: the grace period is over, so the renderer is being ended",
+      "wrapup: hung_after_success: the renderer hung after its work was done, and was ended",
+    ]
+  })
+}
+
+test "good layers with no completion message don't get a renderer ended" {
+  on_farm(() => {
+    _ = start_hang("99%")
+    write_layers()
+    expect_left_alone()
+  })
+}
+
+test "a completion message doesn't get a renderer ended until its flawed layer is mended" {
+  flaw = each(Flaw.all)
+  on_farm(() => {
+    if flaw is :left_over { write_file("depth.exr", "depth") }
+    wrapup = start_hang()
+    write_flawed_layers(flaw)
+    expect_left_alone(if flaw is :slow_check { 5m + 10s } else { 1m })
+    expect wrapup.stderr().contains("waiting for layer depth: {flaw.why}\n")
+    Exec.register("/bin/sh", Script { steps: [:sleep(1s)] }, ["depth"])
+    write_file("depth.exr", "mended")
+    expect_success_after_grace(wrapup)
+  })
+}
+
+test "a write at any point in the checks or the grace period restarts it" {
+  delay = each(0s, 1s, 2s, 10s, 21s)
+  on_farm(() => {
+    wrapup = start_hang()
+    write_layers()
+    pass_time(delay)
+    write_file("beauty.exr", "BEAUTY")
+    expect_success_after_grace(wrapup)
+  })
+}
+
+test "a layer that's open for writing holds off the grace period" {
+  on_farm(() => {
+    wrapup = start_hang()
+    write_layers()
+    on_host(() => fake_proc.open_file(renderer_pid, 5, "depth.exr", true))
+    expect_left_alone()
+    on_host(() => fake_proc.close_file(renderer_pid, 5))
+    expect_success_after_grace(wrapup)
+  })
+}
+
+test "a renderer that's writing elsewhere is left alone until it stops" {
+  on_farm(() => {
+    wrapup = start_hang()
+    write_layers()
+    for round in 1..=5 {
+      expect_left_alone(15s)
+      on_host(() => fake_proc.set_written(renderer_pid, round * 2_000_000))
+    }
+
+    expect_success_after_grace(wrapup)
+  })
+}
+
+test "a renderer that can't be inspected is left alone" {
+  on_farm(() => {
+    wrapup = start_hang()
+    write_layers()
+    main_host().edit_disk(disk => { disk.denied = ["/proc/{renderer_pid}/io"] })
+    expect_left_alone()
+    expect wrapup.stderr().count("can't be inspected") == 1
+    main_host().edit_disk(disk => { disk.denied = [] })
+    pass_time(21s)
+    expect was_killed()
+  })
+}
+
+test "a layer that's damaged as the renderer dies makes a forced ending incomplete" {
+  on_farm(() => {
+    wrapup = start_hang()
+    write_layers()
+    expect_kill_after_grace()
+    write_flawed_layers(:damaged)
+    on_host(() => fake_proc.remove_process(renderer_pid))
+    expect wrapup.wait_for_exit(5s) == 1
+    expect wrapup.stderr().contains("wrapup: layer depth: {Flaw.damaged.why}\nwrapup: incomplete: ")
+  })
+}
+
+test "a renderer that outlasts the kill is incomplete" {
+  on_farm(() => {
+    wrapup = start_hang()
+    write_layers()
+    expect wrapup.wait_for_exit(6m) == 1
+    expect wrapup.stderr().ends_with("is still there after being killed\n")
+  })
+}
+
+test "a renderer that exits during the checks or the grace period has finished" {
+  shutdown = each(2s, 15s)
+  on_farm(() => {
+    on_host(() => fake_proc.add_process(renderer_pid, tracker))
+    wrapup = start_render(Script { steps: [:stdout("DONE"), :sleep(shutdown)] }, "--grace 20s")
+    write_layers()
+    expect wrapup.wait_for_exit(shutdown + 1.5s) == 0
+    expect wrapup.stderr().ends_with("wrapup: finished: the renderer exited with code 0\n")
   })
 }

@@ -3,6 +3,7 @@ import exec
 import net
 import tasks
 import unix
+import ./processes { ProcessId, Survey }
 import ./verdict { Ending }
 
 pub data Launch { program: Text, arguments: List<Text> }
@@ -41,4 +42,36 @@ pub fn Renderer.wait(self, time: Duration) -> Ending? {
     :gone => :lost
     :timed_out => none
   }
+}
+
+// Like `wait`, but leaves the ending to be collected. It returns early if the task is canceled.
+pub fn Renderer.wait_without_collecting(self) { _ = Exec.wait_without_reaping(@child) }
+
+pub fn Renderer.survey(self) -> Survey { Survey.of(Exec.pid(@child)) }
+
+// Ends a renderer that hangs, and waits for its processes, `known`, to go. It sends SIGKILL because
+// a renderer's handler for SIGTERM may remove or rewrite its output.
+pub fn Renderer.kill(self, known: [ProcessId], patience: Duration) -> Ending {
+  deadline = Clock.monotonic() + patience
+
+  // If this fails, the renderer has either just exited or will be found to have survived.
+  _ = Exec.signal(@child, :kill, true)
+  ending = @wait(patience) else return :survived
+
+  // The runtime stops waiting after some seconds, and a large renderer can take longer to die.
+  while not are_gone(known) {
+    if Clock.monotonic() >= deadline or tasks.sleep(100ms) is not :woke { return :survived }
+  }
+
+  // With any other ending, it had failed by itself before the signal came.
+  if ending == :exited(0) or ending == :crashed(unix.SignalKind.kill.number) {
+    :forced
+  } else {
+    ending
+  }
+}
+
+// A process that can't be examined isn't known to be gone.
+fn are_gone(known: [ProcessId]) -> Bool {
+  known.all(process => processes.is_gone(process) catch _ { false })
 }

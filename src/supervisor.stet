@@ -1,22 +1,33 @@
 // Runs the renderer and watches it until it's gone.
 import tasks
+import ./checker { Checker }
+import ./countdown { Countdown, Look }
+import ./layers { Layers }
 import ./messages { Finder }
+import ./processes { Survey }
 import ./relay { Output, Progress }
 import ./renderer { Launch, NotStarted, Renderer }
 import ./report { say }
 import ./verdict { Ending }
 
-pub data Plan { launch: Launch, messages: List<List<u8>> }
+pub data Plan {
+  launch: Launch,
+  messages: List<List<u8>>,
+  checker: Checker,
+  grace: Duration,
+  write_allowance: Size,
+  kill_timeout: Duration,
+}
 
 const look_interval = 250ms
 
-pub fn render(plan: Plan) -> Ending {
+pub fn render(plan: Plan, files: Layers) -> Ending {
   running = Renderer.start(plan.launch) catch NotStarted(e) { return :not_started(e.why) }
   stdout = running.stream(:output)
   stderr = running.stream(:error)
   with Output = Progress.new() {
     tasks.cancel_when(
-      () => watch(running),
+      () => watch(running, plan, files),
       () => {
         _ = tasks.all(
           () => relay.run(stdout, :stdout, Finder.new(plan.messages)),
@@ -30,11 +41,103 @@ pub fn render(plan: Plan) -> Ending {
   }
 }
 
-fn watch(running: Renderer) -> Ending {
+fn watch(running: Renderer, plan: Plan, files: Layers) -> Ending {
+  // Until then nothing is examined, so the hours of rendering cost the file server nothing.
   while not Output.has_message() {
     if running.wait(look_interval) is some(ending) { return ending }
   }
 
   say("the renderer says that it's done")
-  running.wait(forever) else :lost
+  var countdown = Countdown.new(plan.grace, plan.write_allowance)
+  var observer = Observer { previous_look: Clock.monotonic() }
+  loop {
+    if running.wait(look_interval) is some(ending) { return ending }
+    match countdown.observe(observer.look(running, files)) {
+      :wait => {}
+      :restart_grace => observer.note_activity()
+      :check_layers => countdown.record_check(observer.check(running, plan, files))
+      :end_renderer => {
+        say("the grace period is over, so the renderer is being ended")
+        return running.kill(observer.survey.processes(), plan.kill_timeout)
+      }
+    }
+  }
+}
+
+// Gathers the evidence, and tells the log what's being waited for.
+type Observer {
+  previous_look: MonotonicTime,
+  survey: Survey = Survey.empty(),  // the latest one that succeeded
+  is_blind: Bool = false,
+  latest_news: Text = "",
+}
+
+fn Observer.look(edit self, running: Renderer, files: Layers) -> Look {
+  written = @survey_again(running)
+  states = files.look(@survey.open_files)
+  for at, layer in files.list() {
+    if states[at] is :not_ready(problem) {
+      @announce("waiting for layer {layer.name}: {problem.describe()}")
+      break
+    }
+  }
+
+  now = Clock.monotonic()
+  elapsed = now - replace(edit @previous_look, now)
+  Look { layers: states, written, elapsed }
+}
+
+// Returns the bytes written since the previous survey, or none if that isn't known.
+fn Observer.survey_again(edit self, running: Renderer) -> Size? {
+  survey = running.survey() catch e {
+    if not @is_blind {
+      say("the renderer can't be inspected, and won't be ended until it can: {e}")
+    }
+
+    @is_blind = true
+    return none
+  }
+
+  @is_blind = false
+  earlier = replace(edit @survey, survey)
+  @survey.written_since(earlier)
+}
+
+fn Observer.note_activity(edit self) {
+  if not @is_blind {
+    @announce("the renderer is still writing, so the grace period starts again")
+  }
+}
+
+// Returns whether every layer passes. It gives up if the renderer exits, since the checks that
+// count then have to start from scratch.
+fn Observer.check(edit self, running: Renderer, plan: Plan, files: Layers) -> Bool {
+  all_passed = tasks.cancel_when(
+    () => @check_each(plan.checker, files),
+    () => running.wait_without_collecting(),
+  )
+
+  if all_passed {
+    say("every layer passes its check, so a grace period of {plan.grace} begins")
+  }
+
+  @previous_look = Clock.monotonic()  // The time spent checking isn't part of the grace period.
+  all_passed
+}
+
+fn Observer.check_each(edit self, checker: Checker, files: Layers) -> Bool {
+  for layer in files.list() {
+    if checker.check(layer) is :failed(why) {
+      if not tasks.is_canceled() { @announce("waiting for layer {layer.name}: {why}") }
+      return false
+    }
+  }
+
+  @latest_news = ""
+  true
+}
+
+fn Observer.announce(edit self, news: Str) {
+  if news != @latest_news { say(news) }
+  @latest_news = news
 }

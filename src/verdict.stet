@@ -6,6 +6,7 @@ pub type Ending =
   | exited(Int)   // It exited by itself, with this code.
   | crashed(Int)  // It died of this signal, which wrapup didn't send.
   | forced        // It hung, and wrapup killed it and saw all of its processes go.
+  | survived      // It hung, and some of its processes outlasted the kill.
   | lost          // Its exit status couldn't be collected.
   | not_started(Text)
 
@@ -25,7 +26,7 @@ pub fn outcome(ending: Ending, findings: [Finding]) -> Outcome {
   match ending {
     :exited(0) => :finished
     :forced => :hung_after_success
-    :exited(_) | :crashed(_) | :lost | :not_started(_) => :incomplete
+    :exited(_) | :crashed(_) | :survived | :lost | :not_started(_) => :incomplete
   }
 }
 
@@ -38,6 +39,7 @@ pub fn Ending.describe(self) -> Text {
     :exited(code) => "the renderer exited with code {code}"
     :crashed(signal) => "the renderer died of signal {signal}"
     :forced => "the renderer hung after its work was done, and was ended"
+    :survived => "the renderer hung after its work was done, and is still there after being killed"
     :lost => "the renderer's exit status was lost"
     :not_started(why) => "the renderer didn't start: {why}"
   }

@@ -29,3 +29,10 @@ expect_outcome() {
   [ "$code" = "$1" ] || die "expected exit code $1, but got $code"
   expect_text err "wrapup: $2: "
 }
+
+# Tests the processes whose ids the renderer put in the file pids.
+expect_gone() {
+  for pid in $(cat pids); do
+    [ ! -e "/proc/$pid" ] || die "process $pid is still there"
+  done
+}
