@@ -333,3 +333,15 @@ test "a renderer that exits during the checks or the grace period has finished" 
     expect wrapup.stderr().ends_with("wrapup: finished: the renderer exited with code 0\n")
   })
 }
+
+test "an hour for which the machine was paused doesn't use up the grace period" {
+  on_farm(() => {
+    _ = start_hang()
+    write_layers()
+    pass_time(5s)
+    main_host().pause(1h)
+    expect_left_alone(1h + 15s)
+    pass_time(5s)
+    expect was_killed()
+  })
+}

@@ -7,14 +7,23 @@ import ./messages { Finder }
 import ./report { say }
 
 // What the tasks that relay the two streams share with the one that watches the renderer.
-pub shared port Output = Progress { has_message, note_message }
+pub shared port Output = Progress {
+  has_message,
+  note_message,
+  is_backed_up,
+  begin_write,
+  end_write,
+}
 
-pub type Progress { was_message_seen: Bool = false }
+pub type Progress { was_message_seen: Bool = false, writes_under_way: Int = 0 }
 
 pub fn Progress.new() -> Progress { Progress {} }
 
 fn Progress.has_message(self) -> Bool { @was_message_seen }
 fn Progress.note_message(edit self) { @was_message_seen = true }
+fn Progress.is_backed_up(self) -> Bool { @writes_under_way > 0 }
+fn Progress.begin_write(edit self) { @writes_under_way += 1 }
+fn Progress.end_write(edit self) { @writes_under_way -= 1 }
 
 pub type Destination = stdout | stderr
 
@@ -27,10 +36,13 @@ pub fn run(source: ConnId, destination: Destination, take finder: Finder) {
     if not Output.has_message() and finder.feed(piece) { Output.note_message() }
 
     // Losing the log mustn't cost the frame, so the stream is read to its end whatever happens.
+    Output.begin_write()
     tasks.uncanceled(forever, () => write(destination, piece)) catch e {
       if not has_warned { say("some of the renderer's output was lost: {e}") }
       has_warned = true
     }
+
+    Output.end_write()
   }
 }
 

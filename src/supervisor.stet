@@ -20,6 +20,7 @@ pub data Plan {
 }
 
 const look_interval = 250ms
+const longest_counted_gap = 1s
 
 pub fn render(plan: Plan, files: Layers) -> Ending {
   running = Renderer.start(plan.launch) catch NotStarted(e) { return :not_started(e.why) }
@@ -83,8 +84,14 @@ fn Observer.look(edit self, running: Renderer, files: Layers) -> Look {
   }
 
   now = Clock.monotonic()
-  elapsed = now - replace(edit @previous_look, now)
-  Look { layers: states, written, elapsed }
+  gap = now - replace(edit @previous_look, now)
+  Look { layers: states, written, elapsed: counted_time(gap, Output.is_backed_up()) }
+}
+
+// A renderer isn't quiet of its own accord while its output is backed up. A long gap between looks
+// means the same, or else that the farm suspended the whole job.
+fn counted_time(gap: Duration, is_backed_up: Bool) -> Duration {
+  if is_backed_up { 0s } else { min(gap, longest_counted_gap) }
 }
 
 // Returns the bytes written since the previous survey, or none if that isn't known.

@@ -36,3 +36,11 @@ expect_text err 'output was lost'
 begin "a renderer that closes its output and works on"
 piped sh -c 'exec >&- 2>&-; sleep 1; echo END > a' 2> err
 expect_outcome 0 finished
+
+for stream in 1 2; do
+  begin "a renderer that's only held up by the reader of stream $stream"
+  piped --grace 2s sh -c "echo END > a; echo DONE; sleep 1; seq 100000 >&$stream" 2>&1 \
+    | { sleep 6; cat > err; }
+  code=$(cat code)
+  expect_outcome 0 finished
+done
