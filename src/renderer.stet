@@ -36,12 +36,20 @@ pub fn Renderer.stream(self, which: exec.Stream) -> net.ConnId {
 
 // Waits for all of its processes to end. Returns none if some are still running after that time.
 pub fn Renderer.wait(self, time: Duration) -> Ending? {
+  // A render that has failed has nothing to wait for, so its helpers mustn't hold the machine.
+  if @has_failed() { _ = Exec.signal(@child, :kill, true) }
   match tasks.limit_waits(time, () => exec.wait_for_end(@child)) {
     :exited(code) => :exited(code)
     :killed(signal) => :crashed(signal)
     :gone => :lost
     :timed_out => none
   }
+}
+
+// The first process stays a zombie for as long as it has helpers, and /proc shows how it ended.
+fn Renderer.has_failed(self) -> Bool {
+  first = processes.status(Exec.pid(@child)) catch _ { return false }
+  first is some(status) and status.is_dead and status.wait_status != 0
 }
 
 // Like `wait`, but leaves the ending to be collected. It returns early if the task is canceled.

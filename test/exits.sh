@@ -36,3 +36,14 @@ begin "odd names reach the renderer and the check unchanged"
 odd=$(printf -- '-x $(y)=\377')
 wrapup --layer "odd=$odd" sh -c 'for file in a b "$1"; do echo END > "./$file"; done' sh "$odd"
 expect_outcome 0 finished
+
+begin "a failure that leaves a helper behind"
+wrapup sh -c 'setsid sleep 100 & echo $! > pids; exit 4'
+expect_outcome 1 incomplete
+expect_text err 'exited with code 4'
+expect_gone
+
+begin "a success that leaves a helper hanging"
+wrapup --grace 1s sh -c 'setsid sleep 100 & echo $! > pids; echo END > a; echo END > b; echo DONE'
+expect_outcome 0 hung_after_success
+expect_gone
