@@ -2,6 +2,7 @@
 import cli
 import error
 import io
+import sockets
 import system
 import ./checker { Checker }
 import ./layers { Layer, Layers }
@@ -70,9 +71,13 @@ fn main() -> u8 {
   }
 
   plan = options.plan()
-  ending = supervisor.render(plan, files)
-  findings = plan.checker.check_all(files)
-  summary = Report.new(ending, expected, findings)
+  (summary, received) = sockets.until_signal([:term, :int, :hup], renderer.time_to_stop * 2, () => {
+    ending = supervisor.render(plan, files)
+    Report.new(ending, expected, plan.checker.check_all(files))
+  })
+
+  // Shells and schedulers expect a program to end by the signal that it received.
+  if received is some(signal) { Signals.exit_with_signal(signal) }
   summary.log()
   if report_path is some(path) {
     io.save(path, summary.to_json()) catch e {

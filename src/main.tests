@@ -183,9 +183,9 @@ const renderer_pid = unix.first_child_pid + 1  // The simulator gives the first 
 fn on_host(f: fn()) { main_host().run_function(f) }
 
 // Starts a renderer that prints this and then hangs. The grace period is 20 s.
-fn start_hang(message: Str = "DONE") -> HostProcess {
+fn start_hang(message: Str = "DONE", options: Str = "") -> HostProcess {
   on_host(() => fake_proc.add_process(renderer_pid, tracker))
-  start_render(Script { steps: [:stdout(message), :sleep(24h)] }, "--grace 20s")
+  start_render(Script { steps: [:stdout(message), :sleep(24h)] }, "--grace 20s {options}")
 }
 
 fn was_killed() -> Bool {
@@ -343,5 +343,19 @@ test "an hour for which the machine was paused doesn't use up the grace period" 
     expect_left_alone(1h + 15s)
     pass_time(5s)
     expect was_killed()
+  })
+}
+
+test "SIGTERM at any stage leaves nothing running, and the render is incomplete" {
+  delay = each(0s, 1s, 10s, 1m)
+  on_farm(() => {
+    wrapup = start_hang(options: "--report report.json")
+    write_layers()
+    pass_time(delay)
+    wrapup.signal(:term)
+    expect wrapup.wait_for_exit(15s) == 143
+    expect was_killed()
+    report = read_file("report.json") else panic("it's saved before the render")
+    expect report.starts_with(`{"outcome":"incomplete","reason":"wrapup was told to stop"`)
   })
 }

@@ -10,7 +10,17 @@ pub data Launch { program: Text, arguments: List<Text> }
 
 pub data NotStarted { why: Text }
 
-pub type Renderer { child: exec.Child }
+// The task was canceled, because wrapup was told to stop.
+pub data Interrupted {}
+
+// How long an interrupted renderer has between SIGTERM and SIGKILL.
+pub const time_to_stop = 10s
+
+pub type Renderer {
+  child: exec.Child,
+  pub readonly stdout: net.ConnId,
+  pub readonly stderr: net.ConnId,
+}
 
 pub fn Renderer.start(launch: Launch) -> Renderer {
   options = exec.Start {
@@ -24,14 +34,14 @@ pub fn Renderer.start(launch: Launch) -> Renderer {
   }
 
   match exec.start(exec.any_program(launch.program, launch.arguments), options) {
-    :started(child) => Renderer { child }
+    :started(child) => {
+      stdout = Exec.stream(child, :output) else panic("its output is piped")
+      stderr = Exec.stream(child, :error) else panic("its errors are piped")
+      Renderer { child, stdout, stderr }
+    }
     :not_runnable => fail NotStarted { why: "it isn't a program" }
     :failed(reason) => fail NotStarted { why: "{reason}" }
   }
-}
-
-pub fn Renderer.stream(self, which: exec.Stream) -> net.ConnId {
-  Exec.stream(@child, which) else panic("the renderer's output and errors are piped")
 }
 
 // Waits for all of its processes to end. Returns none if some are still running after that time.
@@ -42,7 +52,7 @@ pub fn Renderer.wait(self, time: Duration) -> Ending? {
     :exited(code) => :exited(code)
     :killed(signal) => :crashed(signal)
     :gone => :lost
-    :timed_out => none
+    :timed_out => if tasks.is_canceled() { fail Interrupted {} } else { none }
   }
 }
 
@@ -57,6 +67,9 @@ pub fn Renderer.wait_without_collecting(self) { _ = Exec.wait_without_reaping(@c
 
 pub fn Renderer.survey(self) -> Survey { Survey.of(Exec.pid(@child)) }
 
+// Stops a renderer whose work is no longer wanted.
+pub fn Renderer.stop(self) { _ = exec.stop(@child, :term, time_to_stop) }
+
 // Ends a renderer that hangs, and waits for its processes, `known`, to go. It sends SIGKILL because
 // a renderer's handler for SIGTERM may remove or rewrite its output.
 pub fn Renderer.kill(self, known: [ProcessId], patience: Duration) -> Ending {
@@ -68,7 +81,8 @@ pub fn Renderer.kill(self, known: [ProcessId], patience: Duration) -> Ending {
 
   // The runtime stops waiting after some seconds, and a large renderer can take longer to die.
   while not are_gone(known) {
-    if Clock.monotonic() >= deadline or tasks.sleep(100ms) is not :woke { return :survived }
+    if Clock.monotonic() >= deadline { return :survived }
+    if tasks.sleep(100ms) is not :woke { fail Interrupted {} }
   }
 
   // With any other ending, it had failed by itself before the signal came.

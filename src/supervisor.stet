@@ -6,7 +6,7 @@ import ./layers { Layers }
 import ./messages { Finder }
 import ./processes { Survey }
 import ./relay { Output, Progress }
-import ./renderer { Launch, NotStarted, Renderer }
+import ./renderer { Interrupted, Launch, NotStarted, Renderer }
 import ./report { say }
 import ./verdict { Ending }
 
@@ -24,22 +24,25 @@ const longest_counted_gap = 1s
 
 pub fn render(plan: Plan, files: Layers) -> Ending {
   running = Renderer.start(plan.launch) catch NotStarted(e) { return :not_started(e.why) }
-  stdout = running.stream(:output)
-  stderr = running.stream(:error)
   with Output = Progress.new() {
-    tasks.cancel_when(
-      () => watch(running, plan, files),
-      () => {
-        _ = tasks.all(
-          () => relay.run(stdout, :stdout, Finder.new(plan.messages)),
-          () => relay.run(stderr, :stderr, Finder.new(plan.messages)),
-        )
-
-        // A renderer that closes its output may still be working.
-        _ = tasks.sleep(forever)
-      },
-    )
+    relaying(running, plan, () => watch(running, plan, files)) catch Interrupted(_) {
+      tasks.uncanceled(forever, () => relaying(running, plan, () => running.stop()))
+      :interrupted
+    }
   }
+}
+
+// Relays the renderer's output for as long as `work` takes.
+fn relaying<T: Owned, E>(running: Renderer, plan: Plan, work: fn() -> T fails E) -> T fails E {
+  tasks.cancel_when(work, () => {
+    _ = tasks.all(
+      () => relay.run(running.stdout, :stdout, Finder.new(plan.messages)),
+      () => relay.run(running.stderr, :stderr, Finder.new(plan.messages)),
+    )
+
+    // A renderer that closes its output may still be working.
+    _ = tasks.sleep(forever)
+  })
 }
 
 fn watch(running: Renderer, plan: Plan, files: Layers) -> Ending {

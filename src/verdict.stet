@@ -7,6 +7,7 @@ pub type Ending =
   | crashed(Int)  // It died of this signal, which wrapup didn't send.
   | forced        // It hung, and wrapup killed it and saw all of its processes go.
   | survived      // It hung, and some of its processes outlasted the kill.
+  | interrupted   // wrapup itself was told to stop.
   | lost          // Its exit status couldn't be collected.
   | not_started(Text)
 
@@ -26,7 +27,7 @@ pub fn outcome(ending: Ending, findings: [Finding]) -> Outcome {
   match ending {
     :exited(0) => :finished
     :forced => :hung_after_success
-    :exited(_) | :crashed(_) | :survived | :lost | :not_started(_) => :incomplete
+    :exited(_) | :crashed(_) | :survived | :interrupted | :lost | :not_started(_) => :incomplete
   }
 }
 
@@ -40,6 +41,7 @@ pub fn Ending.describe(self) -> Text {
     :crashed(signal) => "the renderer died of signal {signal}"
     :forced => "the renderer hung after its work was done, and was ended"
     :survived => "the renderer hung after its work was done, and is still there after being killed"
+    :interrupted => "wrapup was told to stop"
     :lost => "the renderer's exit status was lost"
     :not_started(why) => "the renderer didn't start: {why}"
   }
