@@ -2,6 +2,7 @@
 import exec
 import ./layers { Layer, Layers, State }
 import ./verdict { Finding }
+import ./write_events { WriteEvents }
 
 // `command` is a shell line, which finds a layer's file in $1 and its name in $2.
 pub data Checker { command: Text, timeout: Duration }
@@ -28,16 +29,17 @@ pub fn Checker.check(self, layer: Layer) -> Finding {
 // Checks every layer from scratch. A pass only counts if the file is the same once all the checks
 // are over as it was before the first.
 pub fn Checker.check_all(self, files: Layers) -> List<Finding> {
-  before = files.look()
+  var events = WriteEvents.new()
+  before = files.look(edit events)
   var findings = List<Finding>()
   for at, layer in files.list() {
     findings.push(match before[at] {
-      :ready(_) => @check(layer)
+      :ready(_, _) => @check(layer)
       :not_ready(problem) => :failed(problem.describe())
     })
   }
 
-  for at, state in files.look() {
+  for at, state in files.look(edit events) {
     if findings[at] is :passed and state != before[at] {
       findings[at] = :failed("its file changed during the checks")
     }

@@ -3,7 +3,7 @@ import ./layers { Stamp }
 
 fn version(size: Int) -> State {
   time = FileTime.from_seconds(0)
-  :ready(Stamp { device: 1, inode: 1, size, modified: time, changed: time })
+  :ready(Stamp { device: 1, inode: 1, size, modified: time, changed: time }, 0)
 }
 
 fn idle(depth: State = version(1)) -> Look {

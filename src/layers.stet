@@ -4,6 +4,7 @@ import io
 import system { FileTime }
 import unix
 import ./processes { OpenFiles }
+import ./write_events { WriteEvents }
 
 // Several layers may be in one file.
 pub data Layer { name: Text, path: Path }
@@ -11,7 +12,8 @@ pub data Layer { name: Text, path: Path }
 // Tells one version of a file from the next.
 pub data Stamp { device: Int, inode: Int, size: Int, modified: FileTime, changed: FileTime }
 
-pub type State = ready(Stamp) | not_ready(Problem)
+// Two ready states differ if any write was seen between them.
+pub type State = ready(stamp: Stamp, writes_seen: Int) | not_ready(Problem)
 
 pub type Problem = missing | not_a_file | empty | left_over | open | unreadable(system.FsError)
 
@@ -42,14 +44,19 @@ pub fn Layers.new(layers: [Layer]) -> Layers {
 
 pub fn Layers.list(self) -> List<Layer> { @expected.map(expected => expected.layer) }
 
-// Returns each layer's state, in the order of `list`.
-pub fn Layers.look(self, open_files: OpenFiles = OpenFiles.empty()) -> List<State> {
-  @expected.map(expected => expected.state(open_files) catch e {
+// Returns each layer's state, in the order of `list`. Only compare looks that share their `events`.
+pub fn Layers.look(
+  self,
+  edit events: WriteEvents,
+  open_files: OpenFiles = OpenFiles.empty(),
+) -> List<State> {
+  events.collect()
+  @expected.map(expected => expected.state(events, open_files) catch e {
     :not_ready(:unreadable(e.reason))
   })
 }
 
-fn Expected.state(self, open_files: OpenFiles) -> State {
+fn Expected.state(self, events: WriteEvents, open_files: OpenFiles) -> State {
   file = file_details.metadata(@layer.path, true) else return :not_ready(:missing)
   if file.kind is not :file { return :not_ready(:not_a_file) }
   now = stamp(file)
@@ -59,7 +66,7 @@ fn Expected.state(self, open_files: OpenFiles) -> State {
 
   // This also sees writers that the renderer didn't start, but only on a local disk.
   if io.is_open_for_writing(@layer.path) == true { return :not_ready(:open) }
-  :ready(now)
+  :ready(now, events.count(@layer.path))
 }
 
 fn stamp(file: unix.Metadata) -> Stamp {

@@ -265,6 +265,27 @@ test "a write at any point in the checks or the grace period restarts it" {
   })
 }
 
+test "a write that only inotify sees restarts the grace period" {
+  on_farm(() => {
+    wrapup = start_hang()
+    write_layers()
+    pass_time(15s)
+    on_host(() => Watch.after(0s, :written, "depth.exr"))
+    expect_success_after_grace(wrapup)
+  })
+}
+
+test "a machine with no watches to spare still sees a write" {
+  on_farm(() => {
+    main_host().edit_disk(disk => { disk.max_watches = 0 })
+    wrapup = start_hang()
+    write_layers()
+    pass_time(15s)
+    write_file("depth.exr", "DEPTH")
+    expect_success_after_grace(wrapup)
+  })
+}
+
 test "a layer that's open for writing holds off the grace period" {
   on_farm(() => {
     wrapup = start_hang()

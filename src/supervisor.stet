@@ -9,6 +9,7 @@ import ./relay { Output, Progress }
 import ./renderer { Interrupted, Launch, NotStarted, Renderer }
 import ./report { say }
 import ./verdict { Ending }
+import ./write_events { WriteEvents }
 
 pub data Plan {
   launch: Launch,
@@ -53,7 +54,7 @@ fn watch(running: Renderer, plan: Plan, files: Layers) -> Ending {
 
   say("the renderer says that it's done")
   var countdown = Countdown.new(plan.grace, plan.write_allowance)
-  var observer = Observer { previous_look: Clock.monotonic() }
+  var observer = Observer { previous_look: Clock.monotonic(), events: WriteEvents.new() }
   loop {
     if running.wait(look_interval) is some(ending) { return ending }
     match countdown.observe(observer.look(running, files)) {
@@ -71,6 +72,7 @@ fn watch(running: Renderer, plan: Plan, files: Layers) -> Ending {
 // Gathers the evidence, and tells the log what's being waited for.
 type Observer {
   previous_look: MonotonicTime,
+  events: WriteEvents,
   survey: Survey = Survey.empty(),  // the latest one that succeeded
   is_blind: Bool = false,
   latest_news: Text = "",
@@ -78,7 +80,7 @@ type Observer {
 
 fn Observer.look(edit self, running: Renderer, files: Layers) -> Look {
   written = @survey_again(running)
-  states = files.look(@survey.open_files)
+  states = files.look(edit @events, @survey.open_files)
   for at, layer in files.list() {
     if states[at] is :not_ready(problem) {
       @announce("waiting for layer {layer.name}: {problem.describe()}")
