@@ -19,6 +19,7 @@ data Options {
   write_allowance: Size = 1048576,  // what it may write elsewhere in that time and still be quiet
   check_timeout: Period = 5m,  // the time limit for checking one layer
   kill_timeout: Period = 5m,  // how long to wait for a killed renderer to go
+  terminal: Bool,  // send the renderer's output through a terminal, so that it isn't buffered
   report: cli.File?,  // where to save a report in JSON
   renderer: cli.Setting,
   arguments: cli.Rest,
@@ -38,7 +39,11 @@ type Period = Duration where it > 0s, "has to be more than 0s"
 
 fn Options.plan(self) -> Plan {
   Plan {
-    launch: Launch { program: @renderer.text(), arguments: @arguments.texts() },
+    launch: Launch {
+      program: @renderer.text(),
+      arguments: @arguments.texts(),
+      on_terminal: @terminal,
+    },
     messages: @done.map(message => system.raw_name_bytes(message)),
     checker: Checker { command: @check, timeout: @check_timeout },
     grace: @grace,

@@ -1,12 +1,12 @@
 // The renderer, which is the program that wrapup starts and everything that it starts in turn.
 import exec
-import net
+import net { Conn }
 import tasks
 import unix
 import ./processes { ProcessId, Survey }
 import ./verdict { Ending }
 
-pub data Launch { program: Text, arguments: List<Text> }
+pub data Launch { program: Text, arguments: List<Text>, on_terminal: Bool }
 
 pub data NotStarted { why: Text }
 
@@ -16,32 +16,49 @@ pub data Interrupted {}
 // How long an interrupted renderer has between SIGTERM and SIGKILL.
 pub const time_to_stop = 10s
 
-pub type Renderer {
-  child: exec.Child,
-  pub readonly stdout: net.ConnId,
-  pub readonly stderr: net.ConnId,
-}
+pub type Renderer { child: exec.Child, pub readonly stdout: Conn, pub readonly stderr: Conn }
 
 pub fn Renderer.start(launch: Launch) -> Renderer {
+  (stdout, its_stdout) = if launch.on_terminal { open_terminal() } else { open_pipe() }
+  (stderr, its_stderr) = open_pipe()
   options = exec.Start {
     // It runs in a background group, where reading from a terminal would stop it for good.
     input: if Terminal.is_terminal(:input) { :discard } else { :inherit },
-    output: :pipe,
-    error: :pipe,
+    output: :conn(its_stdout.id()),
+    error: :conn(its_stderr.id()),
     passes_inherited_fds: true,
     // A helper may still be writing when the first process exits, so helpers get no time limit.
     group: :tree(forever),
   }
 
   match exec.start(exec.any_program(launch.program, launch.arguments), options) {
-    :started(child) => {
-      stdout = Exec.stream(child, :output) else panic("its output is piped")
-      stderr = Exec.stream(child, :error) else panic("its errors are piped")
-      Renderer { child, stdout, stderr }
-    }
+    :started(child) => Renderer { child, stdout, stderr }
     :not_runnable => fail NotStarted { why: "it isn't a program" }
     :failed(reason) => fail NotStarted { why: "{reason}" }
   }
+}
+
+// Returns the end to read and the end to write.
+fn open_pipe() -> (Conn, Conn) {
+  match Exec.pipe() {
+    :ok(ours, theirs) => (ours, theirs)
+    :failed(reason) => fail NotStarted { why: "no pipe could be opened: {reason}" }
+  }
+}
+
+// A Start's `:terminal` would be the renderer's controlling terminal, which sends SIGHUP to its
+// helpers when its first process exits.
+fn open_terminal() -> (Conn, Conn) {
+  :ok(ours, theirs) = Exec.open_terminal(24, 80)
+    else fail NotStarted { why: "no terminal could be opened" }
+
+  var modes = exec.TerminalModes {}
+  modes.set([:opost], false)  // Otherwise a terminal turns each LF into CR LF.
+  if Exec.set_modes(theirs, modes) is :failed(reason) {
+    fail NotStarted { why: "its terminal couldn't be set up: {reason}" }
+  }
+
+  (ours, theirs)
 }
 
 // Waits for all of its processes to end. Returns none if some are still running after that time.

@@ -37,8 +37,8 @@ pub fn render(plan: Plan, files: Layers) -> Ending {
 fn relaying<T: Owned, E>(running: Renderer, plan: Plan, work: fn() -> T fails E) -> T fails E {
   tasks.cancel_when(work, () => {
     _ = tasks.all(
-      () => relay.run(running.stdout, :stdout, Finder.new(plan.messages)),
-      () => relay.run(running.stderr, :stderr, Finder.new(plan.messages)),
+      () => relay.run(running.stdout.id(), :stdout, Finder.new(plan.messages)),
+      () => relay.run(running.stderr.id(), :stderr, Finder.new(plan.messages)),
     )
 
     // A renderer that closes its output may still be working.

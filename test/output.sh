@@ -44,3 +44,21 @@ for stream in 1 2; do
   code=$(cat code)
   expect_outcome 0 finished
 done
+
+# Like C's stdio, Python holds back what it prints to a pipe until it exits.
+begin "a renderer that buffers its completion message"
+piped --terminal --grace 1s sh -c 'setsid sleep 50 & echo $! > pids; echo END > a
+  python3 -E -c "import time; print(\"DONE\"); time.sleep(50)"' > out 2> err
+expect_outcome 0 hung_after_success
+echo DONE | cmp - out
+expect_gone
+
+begin "binary output is passed on whole through a terminal"
+head -c 1000000 /dev/urandom > noise
+piped --terminal sh -c 'cat noise; echo END > a' > out 2> err
+expect_outcome 0 finished
+cmp noise out
+
+begin "on a terminal too, a helper may write after the first process has exited"
+piped --terminal sh -c '(sleep 1; echo END > a) &' > out 2> err
+expect_outcome 0 finished
