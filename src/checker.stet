@@ -29,6 +29,15 @@ pub fn Checker.check(self, layer: Layer) -> Finding {
 // Checks every layer from scratch. A pass only counts if the file is the same once all the checks
 // are over as it was before the first.
 pub fn Checker.check_all(self, files: Layers) -> List<Finding> {
+  claim result.size == files.list().size
+  claim if result.all(finding => finding is :passed) {
+    every layer in files.list() {
+      any Checker.check(_, checked) returned finding {
+        identical(checked, layer) and finding is :passed
+      }
+    }
+  }
+
   var events = WriteEvents.new()
   before = files.look(edit events)
   var findings = List<Finding>()

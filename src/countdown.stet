@@ -32,10 +32,46 @@ pub type Countdown {
 }
 
 pub fn Countdown.new(grace: Duration, allowance: Size) -> Countdown {
+  claim result.phase is :unchecked and result.grace == grace and result.allowance == allowance
+
   Countdown { grace, allowance }
 }
 
 pub fn Countdown.observe(edit self, look: Look) -> Step {
+  // Only an idle renderer with unchanged, ready layers is ended, and exactly when its time is up.
+  claim (result is :end_renderer)
+    == (is_undisturbed(old @layers, look)
+      and old @phase is :in_grace(time_left, bytes_left)
+      and look.written is some(bytes)
+      and bytes <= bytes_left
+      and look.elapsed >= time_left)
+
+  // A write voids the check along with the grace period, and layers that stay ready get a new one.
+  claim @layers == look.layers
+  claim if not is_undisturbed(old @layers, look) { @phase is :unchecked and result is :wait }
+  claim if is_undisturbed(old @layers, look) and old @phase is :unchecked {
+    result is :check_layers
+  }
+
+  // A look never begins a grace period, and takes from one just the time and bytes that it saw.
+  claim if @phase is :in_grace(_, _) { old @phase is :in_grace(_, _) }
+  claim if old @phase is :in_grace(time_left, bytes_left) and is_undisturbed(old @layers, look) {
+    if look.written is some(bytes) and bytes <= bytes_left {
+      @phase == :in_grace(time_left - look.elapsed, bytes_left - bytes)
+    } else {
+      @phase == :in_grace(@grace, @allowance)
+    }
+  }
+
+  // The harm to avoid is a kill in the middle of a write, whatever the clock says.
+  claim every at in 0..look.layers.size {
+    if look.layers[at] is :not_ready(_) or (old @layers).get(at) != look.layers[at] {
+      result is not :end_renderer
+    }
+  }
+
+  claim @grace == old @grace and @allowance == old @allowance
+
   if look.layers != @layers or look.layers.any(state => state is :not_ready(_)) {
     @layers = look.layers
     @phase = :unchecked
@@ -63,5 +99,11 @@ pub fn Countdown.observe(edit self, look: Look) -> Step {
 
 // Takes the answer to `:check_layers`. The next look voids it if a file changed meanwhile.
 pub fn Countdown.record_check(edit self, all_passed: Bool) {
+  claim if all_passed { @phase == :in_grace(@grace, @allowance) } else { @phase is :rejected(_) }
+
   @phase = if all_passed { :in_grace(@grace, @allowance) } else { :rejected(@grace) }
+}
+
+spec fn is_undisturbed(earlier: [State], look: Look) -> Bool {
+  look.layers == earlier and every state in look.layers { state is :ready(_, _) }
 }

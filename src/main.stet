@@ -52,6 +52,16 @@ fn Options.plan(self) -> Plan {
   }
 }
 
+// The checks that decide the outcome only begin once the render is over.
+claim before Checker.check_all(_, _) { supervisor.render returned _ }
+
+claim before Report.new(ending, _, findings) {
+  last supervisor.render returned ended
+    and ended == ending
+    and last Checker.check_all returned found
+    and found == findings
+}
+
 const wrong_setup: u8 = 2
 const report_lost: u8 = 3
 

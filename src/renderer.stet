@@ -63,6 +63,8 @@ fn open_terminal() -> (Conn, Conn) {
 
 // Waits for all of its processes to end. Returns none if some are still running after that time.
 pub fn Renderer.wait(self, time: Duration) -> Ending? {
+  claim if succeeds { result != :forced }
+
   // A render that has failed has nothing to wait for, so its helpers mustn't hold the machine.
   if @has_failed() { _ = Exec.signal(@child, :kill, true) }
   match tasks.limit_waits(time, () => exec.wait_for_end(@child)) {
@@ -90,6 +92,8 @@ pub fn Renderer.stop(self) { _ = exec.stop(@child, :term, time_to_stop) }
 // Ends a renderer that hangs, and waits for its processes, `known`, to go. It sends SIGKILL because
 // a renderer's handler for SIGTERM may remove or rewrite its output.
 pub fn Renderer.kill(self, known: [ProcessId], patience: Duration) -> Ending {
+  claim if succeeds and result is :forced { last are_gone(known) returned true }
+
   deadline = Clock.monotonic() + patience
 
   // If this fails, the renderer has either just exited or will be found to have survived.

@@ -24,6 +24,8 @@ const look_interval = 250ms
 const longest_counted_gap = 1s
 
 pub fn render(plan: Plan, files: Layers) -> Ending {
+  claim if result is :forced { Renderer.kill returned :forced }
+
   running = Renderer.start(plan.launch) catch NotStarted(e) { return :not_started(e.why) }
   with Output = Progress.new() {
     relaying(running, plan, () => watch(running, plan, files)) catch Interrupted(_) {
@@ -47,7 +49,17 @@ fn relaying<T: Owned, E>(running: Renderer, plan: Plan, work: fn() -> T fails E)
 }
 
 fn watch(running: Renderer, plan: Plan, files: Layers) -> Ending {
-  // Until then nothing is examined, so the hours of rendering cost the file server nothing.
+  // The renderer is only killed after its message, a round of checks that passed, and the
+  // countdown.
+  claim before Renderer.kill(_, _, _) {
+    Output.has_message returned true
+      and last Observer.check returned true
+      and last Countdown.observe returned :end_renderer
+  }
+
+  claim if succeeds and result is :forced { Renderer.kill returned :forced }
+
+  // Before the message no file is examined, so hours of rendering cost the file server nothing.
   while not Output.has_message() {
     if running.wait(look_interval) is some(ending) { return ending }
   }
@@ -56,6 +68,8 @@ fn watch(running: Renderer, plan: Plan, files: Layers) -> Ending {
   var countdown = Countdown.new(plan.grace, plan.write_allowance)
   var observer = Observer { previous_look: Clock.monotonic(), events: WriteEvents.new() }
   loop {
+    invariant if countdown.phase is :in_grace(_, _) { last Observer.check returned true }
+
     if running.wait(look_interval) is some(ending) { return ending }
     match countdown.observe(observer.look(running, files)) {
       :wait => {}
@@ -124,6 +138,8 @@ fn Observer.note_activity(edit self) {
 // Returns whether every layer passes. It gives up if the renderer exits, since the checks that
 // count then have to start from scratch.
 fn Observer.check(edit self, running: Renderer, plan: Plan, files: Layers) -> Bool {
+  claim if result { Observer.check_each returned true }
+
   all_passed = tasks.cancel_when(
     () => @check_each(plan.checker, files),
     () => running.wait_without_collecting(),
@@ -138,6 +154,14 @@ fn Observer.check(edit self, running: Renderer, plan: Plan, files: Layers) -> Bo
 }
 
 fn Observer.check_each(edit self, checker: Checker, files: Layers) -> Bool {
+  claim if result {
+    every layer in files.list() {
+      any Checker.check(_, checked) returned finding {
+        identical(checked, layer) and finding is :passed
+      }
+    }
+  }
+
   for layer in files.list() {
     if checker.check(layer) is :failed(why) {
       if not tasks.is_canceled() { @announce("waiting for layer {layer.name}: {why}") }
