@@ -47,3 +47,20 @@ begin "a success that leaves a helper hanging"
 wrapup --grace 1s sh -c 'setsid sleep 100 & echo $! > pids; echo END > a; echo END > b; echo DONE'
 expect_outcome 0 hung_after_success
 expect_gone
+
+begin "a check that passes and leaves a helper behind"
+check='sleep 50 & echo $! >> pids'
+wrapup sh -c 'echo END > a; echo END > b'
+expect_outcome 0 finished
+expect_gone
+
+begin "a check that fails and leaves a helper behind"
+check='sleep 50 & exit 1'
+wrapup sh -c 'echo END > a; echo END > b'
+expect_outcome 1 incomplete
+
+begin "a check that runs out of time, and exits with 0 when it's stopped"
+check='trap "exit 0" TERM; sleep 50 & wait'
+wrapup --check-timeout 300ms sh -c 'echo END > a; echo END > b'
+expect_outcome 1 incomplete
+expect_text err 'timed out'
