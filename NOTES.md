@@ -18,3 +18,23 @@
    that it started, is gone.
 5. A frame that's missing, damaged or left from an earlier attempt is never reported as a success.
 6. A renderer that's done and hangs does get ended, and its frame counts as a success.
+
+## Other rules
+- A hung renderer gets SIGKILL with no SIGTERM first, since a handler might remove its output.
+- If it's still there after `--kill-timeout`, the render is incomplete.
+- A completion message is matched as exact text anywhere in a stream. It isn't needed for a normal
+  finish, but without one a hang is never ended.
+- Helpers that outlive the first process count as the renderer. If that process failed, they're
+  killed at once.
+- A renderer that's stopped by a signal is treated like any other that hangs. The renderer has a
+  process group of its own, so suspending wrapup's group doesn't suspend it.
+- Time doesn't count toward the grace period while the log's reader holds up the renderer's output,
+  and a pause of wrapup itself counts for a second at most.
+- Layers are checked one at a time. While the renderer runs, a check that fails or times out is
+  tried again when a file changes, or after a grace period. A final check gets one try.
+- A layer whose file changes during the final checks, or is open for writing then, fails.
+- SIGTERM, SIGINT or SIGHUP to wrapup sends the renderer SIGTERM, and SIGKILL 10 s later. The render
+  is incomplete, and wrapup ends by the signal it got. If wrapup is killed, so is the renderer.
+- The report is replaced at the start by one that says incomplete, so an old success can't linger.
+- Output that can't be passed on is dropped with one warning, and doesn't affect the outcome.
+- The renderer inherits standard input, unless that's a terminal.
