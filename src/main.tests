@@ -344,6 +344,36 @@ test "a renderer that outlasts the kill is incomplete" {
   })
 }
 
+test "a killed renderer that can't be examined isn't taken for gone" {
+  on_farm(() => {
+    wrapup = start_hang()
+    write_layers()
+    expect_kill_after_grace()
+    main_host().edit_disk(disk => { disk.denied = ["/proc/{renderer_pid}/stat"] })
+    expect wrapup.wait_for_exit(6m) == 1
+    expect wrapup.stderr().ends_with("is still there after being killed\n")
+  })
+}
+
+test "a forced ending waits for every helper to go" {
+  on_farm(() => {
+    wrapup = start_hang()
+    on_host(() => {
+      fake_proc.add_process(201, renderer_pid)
+      fake_proc.add_process(202, tracker)
+    })
+
+    write_layers()
+    expect_kill_after_grace()
+    for pid in each([renderer_pid, 201, 202], [202, renderer_pid, 201]) {
+      expect wrapup.wait_for_exit(10s) is none and Exec.calls.size == 3
+      on_host(() => fake_proc.remove_process(pid))
+    }
+
+    expect wrapup.wait_for_exit(5s) == 0
+  })
+}
+
 test "a renderer that exits during the checks or the grace period has finished" {
   shutdown = each(2s, 15s)
   on_farm(() => {

@@ -62,6 +62,12 @@ pub fn status(pid: Int) -> Status? {
 }
 
 pub fn is_gone(process: ProcessId) -> Bool {
+  claim if succeeds {
+    last status(process.pid) returned found
+      and result
+        == (found is none or found?.is_dead == true or found?.start_time != process.start_time)
+  }
+
   now = status(process.pid) else return true
   now.is_dead or now.start_time != process.start_time
 }

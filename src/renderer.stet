@@ -64,6 +64,16 @@ fn open_terminal() -> (Conn, Conn) {
 // Waits for all of its processes to end. Returns none if some are still running after that time.
 pub fn Renderer.wait(self, time: Duration) -> Ending? {
   claim if succeeds { result != :forced }
+  claim if succeeds and result is some(:exited(code)) {
+    last exec.wait_for_end returned status and status == :exited(code)
+  }
+
+  claim if succeeds and result is some(:crashed(signal)) {
+    last exec.wait_for_end returned status and status == :killed(signal)
+  }
+
+  // Waiting only kills what a failed renderer has left behind.
+  claim before Exec.signal(_, _, _) { last Renderer.has_failed returned true }
 
   // A render that has failed has nothing to wait for, so its helpers mustn't hold the machine.
   if @has_failed() { _ = Exec.signal(@child, :kill, true) }
@@ -92,7 +102,16 @@ pub fn Renderer.stop(self) { _ = exec.stop(@child, :term, time_to_stop) }
 // Ends a renderer that hangs, and waits for its processes, `known`, to go. It sends SIGKILL because
 // a renderer's handler for SIGTERM may remove or rewrite its output.
 pub fn Renderer.kill(self, known: [ProcessId], patience: Duration) -> Ending {
-  claim if succeeds and result is :forced { last are_gone(known) returned true }
+  // A renderer that failed by itself is never taken for one that was ended, nor the reverse.
+  claim if succeeds {
+    (result is :forced)
+      == (last are_gone(known) returned true
+        and (last Renderer.wait returned some(:exited(0))
+          or last Renderer.wait returned some(:crashed(9))))
+  }
+
+  claim before Exec.signal(_, signal, whole_group) { signal is :kill and whole_group }
+  claim before Renderer.wait(_, _) { Exec.signal called }
 
   deadline = Clock.monotonic() + patience
 
@@ -116,5 +135,9 @@ pub fn Renderer.kill(self, known: [ProcessId], patience: Duration) -> Ending {
 
 // A process that can't be examined isn't known to be gone.
 fn are_gone(known: [ProcessId]) -> Bool {
+  claim if result {
+    every process in known { processes.is_gone(process) returned true }
+  }
+
   known.all(process => processes.is_gone(process) catch _ { false })
 }
