@@ -35,6 +35,18 @@ pub type Layers { expected: List<Expected> }
 
 // Call this before the renderer starts. It fails if it can't tell what's already there.
 pub fn Layers.new(layers: [Layer]) -> Layers {
+  claim if succeeds { identical(result.list(), layers) }
+  claim if succeeds {
+    every expected in result.expected {
+      any file_details.metadata(path, follows) returned found {
+        identical(path, expected.layer.path) and follows and match found {
+          some(file) => expected.earlier is some(earlier) and is_stamp_of(earlier, file)
+          none => expected.earlier is none
+        }
+      }
+    }
+  }
+
   Layers {
     expected: layers.map(layer => {
       Expected { layer, earlier: file_details.metadata(layer.path, true).map(file => stamp(file)) }
@@ -50,6 +62,19 @@ pub fn Layers.look(
   edit events: WriteEvents,
   open_files: OpenFiles = OpenFiles.empty(),
 ) -> List<State> {
+  claim before Expected.state(_, _, given) {
+    WriteEvents.collect called and identical(given, open_files)
+  }
+
+  claim result.size == @expected.size
+  claim every at in 0..result.size {
+    if result[at] is :ready(_, _) {
+      any Expected.state(expected, _, _) returned state {
+        identical(expected, @expected[at]) and state == result[at]
+      }
+    }
+  }
+
   events.collect()
   @expected.map(expected => expected.state(events, open_files) catch e {
     :not_ready(:unreadable(e.reason))
@@ -57,6 +82,30 @@ pub fn Layers.look(
 }
 
 fn Expected.state(self, events: WriteEvents, open_files: OpenFiles) -> State {
+  // A layer is ready exactly when its file is new, has something in it, and isn't seen to be open.
+  claim if succeeds {
+    last file_details.metadata(path, true) returned found
+      and identical(path, @layer.path)
+      and (result is :ready(_, _))
+        == (found is some(file)
+          and file.kind is :file
+          and file.size != 0
+          and not is_left_over(file, @earlier)
+          and not open_files.has(file.device, file.inode)
+          and not io.is_open_for_writing returned some(true))
+  }
+
+  // All that's known about the file's version goes into its state.
+  claim if succeeds and result is :ready(version, writes_seen) {
+    last file_details.metadata returned some(file)
+      and is_stamp_of(version, file)
+      and last io.is_open_for_writing(tested) returned _
+      and identical(tested, @layer.path)
+      and last WriteEvents.count(_, watched) returned count
+      and identical(watched, @layer.path)
+      and count == writes_seen
+  }
+
   file = file_details.metadata(@layer.path, true) else return :not_ready(:missing)
   if file.kind is not :file { return :not_ready(:not_a_file) }
   now = stamp(file)
@@ -83,4 +132,14 @@ fn stamp(file: unix.Metadata) -> Stamp {
 // an old frame new.
 fn is_rewritten(earlier: Stamp, now: Stamp) -> Bool {
   now.inode != earlier.inode or now.size != earlier.size or now.modified != earlier.modified
+}
+
+spec fn is_stamp_of(version: Stamp, file: unix.Metadata) -> Bool {
+  (version.device, version.inode, version.size) == (file.device, file.inode, file.size)
+    and (version.modified, version.changed) == (file.modified, file.changed)
+}
+
+spec fn is_left_over(file: unix.Metadata, earlier: Stamp?) -> Bool {
+  earlier is some(was)
+    and (file.inode, file.size, file.modified) == (was.inode, was.size, was.modified)
 }

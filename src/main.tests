@@ -1,5 +1,7 @@
 // These tests run the real main on a simulated machine, in simulated time.
 import exec { Script, ScriptStep }
+import file_details
+import io
 import tasks
 import unix
 import ./fake_proc
@@ -282,6 +284,32 @@ test "a machine with no watches to spare still sees a write" {
     write_layers()
     pass_time(15s)
     write_file("depth.exr", "DEPTH")
+    expect_success_after_grace(wrapup)
+  })
+}
+
+test "events that inotify lost restart the grace period" {
+  on_farm(() => {
+    wrapup = start_hang()
+    write_layers()
+    pass_time(15s)
+    on_host(() => Watch.emit(-1, :events_lost, false, 0, []))
+    expect_success_after_grace(wrapup)
+  })
+}
+
+test "with no watches to spare, a rewrite that keeps the size and the modified time is seen" {
+  on_farm(() => {
+    main_host().edit_disk(disk => { disk.max_watches = 0 })
+    wrapup = start_hang()
+    write_layers()
+    pass_time(15s)
+    on_host(() => {
+      was = file_details.metadata("depth.exr", true) else panic("it was just written")
+      io.open_to_write("depth.exr").write_at(0, "DEPTH")
+      file_details.set_times("depth.exr", was.modified, was.accessed)
+    })
+
     expect_success_after_grace(wrapup)
   })
 }
