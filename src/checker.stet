@@ -11,13 +11,14 @@ pub data Checker { command: Text, timeout: Duration }
 const quoted_bytes = 500
 
 pub fn Checker.check(self, layer: Layer) -> Finding {
-  words = ["-c", "--", @command, "check", exec.path_argument(layer.path), layer.name]
-  options = exec.Start { error: :same_as_output, group: :tree(0s) }
+  // A layer passes exactly when the command is run on it and exits with 0.
+  claim before Checker.run(checker, given, _) { checker == self and identical(given, layer) }
+  claim (result is :passed)
+    == (any Checker.run returned run { run.status is :exited(0) }
+      or any Checker.run failed problem { problem.reason is :output_incomplete })
+
   var last_words = List<u8>()
-  run = exec.run_streaming(exec.any_program("/bin/sh", words), options, @timeout, chunk => {
-    last_words.extend(chunk)
-    last_words = copy last_words.last_items(quoted_bytes)
-  }) catch e {
+  run = @run(layer, edit last_words) catch e {
     // It exited with 0, but left a helper running, such as a licence client, which has been killed.
     if e.reason is :output_incomplete { return :passed }
     return :failed("its check didn't finish: {e.reason}")
@@ -28,16 +29,47 @@ pub fn Checker.check(self, layer: Layer) -> Finding {
   :failed("its check failed with code {run.code()}{if said.is_empty() { "" } else { ": {said}" }}")
 }
 
+fn Checker.run(self, layer: Layer, edit last_words: List<u8>) -> exec.RunResult {
+  words = ["-c", "--", @command, "check", exec.path_argument(layer.path), layer.name]
+  options = exec.Start { error: :same_as_output, group: :tree(0s) }
+  exec.run_streaming(exec.any_program("/bin/sh", words), options, @timeout, chunk => {
+    last_words.extend(chunk)
+    last_words = copy last_words.last_items(quoted_bytes)
+  })
+}
+
 // Checks every layer from scratch. A pass only counts if the file is the same once all the checks
 // are over as it was before the first.
 pub fn Checker.check_all(self, files: Layers) -> List<Finding> {
   claim result.size == files.list().size
-  claim if result.all(finding => finding is :passed) {
-    every layer in files.list() {
+  claim every at, layer in files.list() {
+    if result[at] is :passed {
       any Checker.check(_, checked) returned finding {
         identical(checked, layer) and finding is :passed
       }
     }
+  }
+
+  // Every check comes between two looks at these files.
+  claim before Checker.check(checker, _) { checker == self and Layers.look.calls.size == 1 }
+  claim before Layers.look(looked_at, _, _) { identical(looked_at, files) }
+  claim Layers.look.calls.size == 2
+
+  // A layer only passes if both found it ready, which means new and closed, and in the same state.
+  claim every at in 0..result.size {
+    if result[at] is :passed {
+      last Layers.look returned at_end
+        and at_end[at] is :ready(_, _)
+        and every Layers.look returned states { states[at] == at_end[at] }
+    }
+  }
+
+  // A good frame is never turned down.
+  claim if last Layers.look returned at_end
+      and at_end.all(state => state is :ready(_, _))
+      and (every Layers.look returned states { states == at_end })
+      and not Checker.check returned :failed(_) {
+    result.all(finding => finding is :passed)
   }
 
   var events = WriteEvents.new()

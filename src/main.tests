@@ -107,6 +107,16 @@ test "a layer that changes after its check, while another is checked, doesn't pa
   })
 }
 
+test "a write during the final checks that only inotify sees fails the layer" {
+  on_farm(() => {
+    wrapup = start_render(exits_with(0))
+    write_layers()
+    on_host(() => Watch.after(10.5s, :written, "beauty.exr"))
+    expect wrapup.wait_for_exit(1m) == 1
+    expect wrapup.stderr().contains("layer beauty: its file changed during the checks")
+  })
+}
+
 test "a wrong command line starts nothing" {
   line = each(
     "--done d --check c render",

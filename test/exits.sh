@@ -18,6 +18,23 @@ wrapup sh -c 'echo END > a; chmod 600 b'
 expect_outcome 1 incomplete
 expect_text err "layer depth: its file hasn't been written"
 
+begin "a layer that a stranger still has open for writing"
+exec 3>> b
+sleep 50 &
+exec 3>&-
+wrapup sh -c 'echo END > a; echo END > b'
+kill $!
+expect_outcome 1 incomplete
+expect_text err 'layer depth: its file is open for writing'
+
+begin "a check that changes the file that it passes"
+(
+  check='echo END >> "$1"'
+  wrapup sh -c 'echo END > a; echo END > b'
+  expect_outcome 1 incomplete
+  expect_text err 'layer depth: its file changed during the checks'
+)
+
 begin "a crash"
 wrapup sh -c 'echo END > a; echo END > b; kill -KILL $$'
 expect_outcome 1 incomplete
