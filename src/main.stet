@@ -52,8 +52,34 @@ fn Options.plan(self) -> Plan {
   }
 }
 
+// The render is watched with the user's own limits and layers.
+claim before supervisor.render(plan, files) {
+  last cli.read<Options> returned options
+    and (plan.grace, plan.write_allowance) == (options.grace, options.write_allowance)
+    and plan.kill_timeout == options.kill_timeout
+    and last Layers.new returned noted
+    and identical(noted, files)
+}
+
+claim before Layers.new(given) {
+  last cli.read<Options> returned options
+    and given.size == options.layer.size
+    and every at, (name, file) in options.layer {
+      given[at].name == name and identical(given[at].path, file.path())
+    }
+}
+
+// Every check is the user's.
+claim before Checker.check(checker, _) {
+  any cli.read<Options> returned options {
+    (checker.command, checker.timeout) == (options.check, options.check_timeout)
+  }
+}
+
 // The checks that decide the outcome only begin once the render is over.
-claim before Checker.check_all(_, _) { supervisor.render returned _ }
+claim before Checker.check_all(_, files) {
+  last supervisor.render(_, watched) returned _ and identical(watched, files)
+}
 
 claim before Report.new(ending, _, findings) {
   last supervisor.render returned ended

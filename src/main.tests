@@ -348,6 +348,29 @@ test "a renderer that's writing elsewhere is left alone until it stops" {
   })
 }
 
+test "a renderer may write exactly its allowance, and one byte more restarts the grace period" {
+  (option, allowance) = each(
+    ("--write-allowance 0", 0),
+    ("--write-allowance 100", 100),
+    ("", 1048576),
+    ("--write-allowance 5000000", 5_000_000),
+  )
+
+  excess = each(0, 1)
+  on_farm(() => {
+    wrapup = start_hang(options: option)
+    write_layers()
+    pass_time(15s)
+    on_host(() => fake_proc.set_written(renderer_pid, allowance + excess))
+    if excess > 0 {
+      expect_success_after_grace(wrapup)
+    } else {
+      pass_time(10s)
+      expect was_killed()
+    }
+  })
+}
+
 test "a renderer that can't be inspected is left alone" {
   on_farm(() => {
     wrapup = start_hang()

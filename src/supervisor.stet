@@ -25,6 +25,14 @@ const longest_counted_gap = 1s
 
 pub fn render(plan: Plan, files: Layers) -> Ending {
   claim if result is :forced { Renderer.kill returned :forced }
+  claim if result is :exited(code) { last Renderer.wait returned some(:exited(code)) }
+  claim before watch(_, followed, watched) { followed == plan and identical(watched, files) }
+
+  // Apart from `watch`, only a request to stop wrapup ends the renderer. A check only signals its
+  // own command.
+  claim before Renderer.stop(_) { watch failed _ }
+  claim never uses Exec.signal except [Renderer.wait, Renderer.kill, Renderer.stop, Checker.run]
+  claim never uses Renderer.kill except [watch]
 
   running = Renderer.start(plan.launch) catch NotStarted(e) { return :not_started(e.why) }
   with Output = Progress.new() {
@@ -57,6 +65,38 @@ fn watch(running: Renderer, plan: Plan, files: Layers) -> Ending {
       and last Countdown.observe returned :end_renderer
   }
 
+  // The countdown has the plan's limits, and is given each look once, as soon as it's taken.
+  claim before Countdown.observe(countdown, look) {
+    (countdown.grace, countdown.allowance) == (plan.grace, plan.write_allowance)
+      and last Observer.look returned taken
+      and taken == look
+      and Observer.look.calls.size == Countdown.observe.calls.size + 1
+  }
+
+  // A grace period only begins with a round of checks of its own.
+  claim before Countdown.record_check(_, all_passed) {
+    last Countdown.observe returned :check_layers
+      and last Observer.check returned answer
+      and answer == all_passed
+      and Observer.check.calls.size == Countdown.record_check.calls.size + 1
+  }
+
+  // The harm to avoid is killing a renderer that was last seen with unfinished work, or wasn't
+  // seen.
+  claim before Renderer.kill(_, _, _) {
+    last Observer.look returned look
+      and look.layers.all(state => state is :ready(_, _))
+      and look.written is some(bytes)
+      and bytes <= plan.write_allowance
+  }
+
+  // It then waits for all the processes that this look found.
+  claim before Renderer.kill(_, known, patience) {
+    last Renderer.survey returned survey
+      and known == survey.processes()
+      and patience == plan.kill_timeout
+  }
+
   claim if succeeds and result is :forced { Renderer.kill returned :forced }
 
   // Before the message no file is examined, so hours of rendering cost the file server nothing.
@@ -69,6 +109,10 @@ fn watch(running: Renderer, plan: Plan, files: Layers) -> Ending {
   var observer = Observer { previous_look: Clock.monotonic(), events: WriteEvents.new() }
   loop {
     invariant if countdown.phase is :in_grace(_, _) { last Observer.check returned true }
+    invariant if countdown.phase is :in_grace(_, bytes_left) { bytes_left <= plan.write_allowance }
+    invariant (countdown.grace, countdown.allowance) == (plan.grace, plan.write_allowance)
+    invariant Observer.look.calls.size == Countdown.observe.calls.size
+    invariant Observer.check.calls.size == Countdown.record_check.calls.size
 
     if running.wait(look_interval) is some(ending) { return ending }
     match countdown.observe(observer.look(running, files)) {
@@ -93,6 +137,22 @@ type Observer {
 }
 
 fn Observer.look(edit self, running: Renderer, files: Layers) -> Look {
+  // A look holds what has just been found in the files and in /proc.
+  claim last Layers.look(looked_at, _, open_files) returned states
+    and identical(looked_at, files)
+    and identical(open_files, @survey.open_files)
+    and states == result.layers
+  claim if result.written is some(bytes) {
+    last Renderer.survey returned survey
+      and identical(survey, @survey)
+      and survey.written_since(old @survey) == bytes
+  }
+
+  // It never counts more time than the clock shows since the previous one.
+  claim last Clock.monotonic returned now
+    and now == @previous_look
+    and result.elapsed <= max(now - old @previous_look, 0s)
+
   written = @survey_again(running)
   states = files.look(edit @events, @survey.open_files)
   for at, layer in files.list() {
@@ -139,6 +199,13 @@ fn Observer.note_activity(edit self) {
 // count then have to start from scratch.
 fn Observer.check(edit self, running: Renderer, plan: Plan, files: Layers) -> Bool {
   claim if result { Observer.check_each returned true }
+  claim before Observer.check_each(_, checker, checked) {
+    checker == plan.checker and identical(checked, files)
+  }
+
+  claim after Observer.check_each returned _ {
+    last Clock.monotonic returned now and now == @previous_look
+  }
 
   all_passed = tasks.cancel_when(
     () => @check_each(plan.checker, files),
