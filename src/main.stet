@@ -1,6 +1,7 @@
 // wrapup --layer NAME=FILE... --done TEXT... --check COMMAND [OPTIONS] RENDERER [ARGUMENT...]
 import cli
 import error
+import exec
 import io
 import sockets
 import system
@@ -81,10 +82,11 @@ claim before Checker.check_all(_, files) {
   last supervisor.render(_, watched) returned _ and identical(watched, files)
 }
 
-claim before Report.new(ending, _, findings) {
+claim before Report.new(ending, listed, findings) {
   last supervisor.render returned ended
     and ended == ending
-    and last Checker.check_all returned found
+    and last Checker.check_all(_, files) returned found
+    and identical(files.list(), listed)
     and found == findings
 }
 
@@ -100,7 +102,43 @@ fn begin_report(path: Path, expected: [Layer]) {
   io.save(path, Report.pending().to_json())
 }
 
+// An earlier attempt's report is replaced before the render, and the only other one is the verdict.
+claim before supervisor.render(_, _) {
+  last cli.read<Options> returned options and is_saved(Report.pending(), options)
+}
+
+claim before io.save(_, bytes) {
+  bytes == Report.pending().to_json().bytes
+    or last Report.new returned verdict and bytes == verdict.to_json().bytes
+}
+
+claim never uses files except [files.read, io.save, exec.start, Checker.run]
+
+// Says that this report is the latest one saved, if the user asked for one.
+spec fn is_saved(summary: Report, options: Options) -> Bool {
+  if options.report is some(file) {
+    last io.save(path, bytes) returned _
+      and identical(path, file.path())
+      and bytes == summary.to_json().bytes
+  } else {
+    true
+  }
+}
+
 fn main() -> u8 {
+  // The exit code is the outcome's, and the report is saved, unless the code says that it was lost.
+  claim if supervisor.render never called {
+    result == 2
+  } else {
+    last cli.read<Options> returned options
+      and last Report.new returned summary
+      and if io.save failed _ {
+        result == 3
+      } else {
+        is_saved(summary, options) and result == if summary.outcome is :incomplete { 1 } else { 0 }
+      }
+  }
+
   options = cli.read<Options>("wrapup") catch e { return cli.report(e) }
   expected = options.layer.map(((name, file)) => Layer { name, path: file.path() })
   report_path = options.report?.path()

@@ -170,6 +170,25 @@ test "a report that's lost at the end has an exit code of its own" {
   })
 }
 
+test "whatever fails, a flawed frame is never a success, and exit code 0 comes with its report" {
+  flaw = each<Flaw?>(none, :left_over, :damaged)
+  on_farm(() => {
+    if flaw == :left_over { write_file("depth.exr", "depth") }
+    code = simulate(() => {
+      steps: List<ScriptStep> = [:stdout("50%"), :stderr("warning"), :sleep(2s)]
+      wrapup = start_render(Script { steps }, "--report report.json")
+      if flaw is some(kind) { write_flawed_layers(kind) } else { write_layers() }
+      wrapup.wait_for_exit(20m)
+    })
+
+    says_success =
+      read_file("report.json") is some(report) and not report.starts_with(`{"outcome":"incomplete"`)
+    if code is none { expect not was_killed() }  // A hang with no message is left alone.
+    if code == 0 { expect says_success }
+    if flaw is not none { expect code != 0 and not says_success }
+  })
+}
+
 test "the renderer's output is passed on, and a message may come in pieces on either stream" {
   on_farm(() => {
     steps: List<ScriptStep> = [
@@ -393,6 +412,32 @@ test "a layer that's damaged as the renderer dies makes a forced ending incomple
     on_host(() => fake_proc.remove_process(renderer_pid))
     expect wrapup.wait_for_exit(5s) == 1
     expect wrapup.stderr().contains("wrapup: layer depth: {Flaw.damaged.why}\nwrapup: incomplete: ")
+  })
+}
+
+test "the exit code and the report agree about a forced ending" {
+  is_damaged = each(false, true)
+  on_farm(() => {
+    wrapup = start_hang(options: "--report report.json")
+    write_layers()
+    expect_kill_after_grace()
+    if is_damaged { write_flawed_layers(:damaged) }
+    on_host(() => fake_proc.remove_process(renderer_pid))
+    (code, outcome, depth) = if is_damaged {
+      (1, "incomplete", `false,"problem":"its check failed with code 3: bad scanline"`)
+    } else {
+      (0, "hung_after_success", "true")
+    }
+
+    expect wrapup.wait_for_exit(5s) == code
+    expect read_file("report.json")
+      == `{"outcome":"`
+        + outcome
+        + `","reason":"the renderer hung after its work was done, and was ended",`
+        + `"layers":[{"name":"beauty","file":"beauty.exr","passed":true},`
+        + `{"name":"depth","file":"depth.exr","passed":`
+        + depth
+        + "}]}\n"
   })
 }
 

@@ -25,6 +25,10 @@ pub fn Report.pending() -> Report {
 pub fn Report.new(ending: Ending, expected: [Layer], findings: [Finding]) -> Report {
   require findings.size == expected.size
   claim result.outcome == verdict.outcome(ending, findings)
+  claim result.layers.size == expected.size
+  claim every at, layer in result.layers {
+    layer.name == expected[at].name and layer.passed == (findings[at] is :passed)
+  }
 
   var layers = List<LayerReport>()
   for at, layer in expected {
@@ -51,7 +55,11 @@ pub fn Report.exit_code(self) -> u8 {
   if @outcome is :incomplete { 1 } else { 0 }
 }
 
-pub fn Report.to_json(self) -> Text { json.encode(self) + "\n" }
+pub fn Report.to_json(self) -> Text {
+  claim json.try_decode<Report>(result) == self
+
+  json.encode(self) + "\n"
+}
 
 pub fn Report.log(self) {
   for layer in @layers {
