@@ -8,6 +8,13 @@
   only when its work is demonstrably done, so it's left to the farm's own time limit.
 - **Does a layer from an earlier attempt count?** For now it doesn't: a file has to change during
   this run. So a renderer that skips frames which already exist is reported as incomplete.
+- **What about writes that Linux doesn't show?** Rule 3 depends on its counters.
+  - Only root may read what a detached helper wrote just before it ended. For any other user, each
+    such ending starts the grace period again, so a hung renderer that keeps starting detached
+    helpers is left to the farm's time limit. That puts rule 3 before rule 6.
+  - What a helper wrote since the last look (250 ms) is missed if it ends and its parent ignores
+    SIGCHLD. Without root, it's also missed for as long as the helper stays a zombie.
+  - If /proc is mounted with `hidepid`, a helper that it hides, such as a setuid one, isn't seen.
 
 ## Rules that must always hold
 1. A completion message alone never gets my renderer ended. Every layer also has to be written,

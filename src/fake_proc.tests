@@ -10,10 +10,11 @@ pub fn stat_line(
   flags: Int = 4194304,
   threads: Int = 1,
   wait_status: Int = 0,
+  child_faults: Int = 78,
 ) -> Text {
-  "2342 ({name}) {state} {parent} 2342 1420 0 -1 {flags} 75 78 0 0 0 0 0 0 20 0 {threads} 0 27289 "
-    + "0 0 18446744073709551615 0 0 0 0 0 0 0 0 65538 1 0 0 17 0 0 0 0 0 0 0 0 0 0 0 0 0 "
-    + "{wait_status}\n"
+  "2342 ({name}) {state} {parent} 2342 1420 0 -1 {flags} 75 {child_faults} 0 0 0 0 0 0 20 0 "
+    + "{threads} 0 27289 0 0 18446744073709551615 0 0 0 0 0 0 0 0 65538 1 0 0 17 0 0 0 0 0 0 0 0 0 "
+    + "0 0 0 0 {wait_status}\n"
 }
 
 pub fn add_process(pid: Int, parent: Int) {

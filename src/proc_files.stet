@@ -1,8 +1,15 @@
 // Parses the files in Linux's /proc, as proc(5) describes them. Each parser returns none for text
 // that it doesn't understand.
 
-// The parts of /proc/PID/stat that matter here. `wait_status` is 0 unless it has exited and failed.
-pub data Status { parent: Int, start_time: Int, is_exiting: Bool, is_dead: Bool, wait_status: Int }
+// The parts of /proc/PID/stat that matter here.
+pub data Status {
+  parent: Int,
+  start_time: Int,
+  is_exiting: Bool,
+  is_dead: Bool,
+  wait_status: Int,   // 0 unless it has exited and failed
+  child_faults: Int,  // the page faults of the children that it has waited for
+}
 
 const exiting_flag = 4  // the kernel's PF_EXITING
 
@@ -22,6 +29,7 @@ pub fn parse_status(text: [u8]) -> Status? {
     is_exiting: is_zombie or (flags & exiting_flag) != 0,
     is_dead: is_zombie and threads <= 1,
     wait_status: try fields[49].to_int(),
+    child_faults: try fields[8].to_int(),
   }
 }
 

@@ -1,8 +1,14 @@
 import ./fake_proc { stat_line }
 
 test "no name can be mistaken for a process's other fields" (name: Text) {
-  expect parse_status(stat_line(2341, name: "{name}) Z 1 (", threads: 8))
-    == Status { parent: 2341, start_time: 27289, is_exiting: false, is_dead: false, wait_status: 0 }
+  expect parse_status(stat_line(2341, name: "{name}) Z 1 (", threads: 8)) == Status {
+    parent: 2341,
+    start_time: 27289,
+    is_exiting: false,
+    is_dead: false,
+    wait_status: 0,
+    child_faults: 78,
+  }
 }
 
 test "a process is dead only when its last thread is" {

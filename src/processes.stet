@@ -16,10 +16,14 @@ pub fn OpenFiles.has(self, device: Int, inode: Int) -> Bool {
   @by_descriptor.has((device, inode)) or @by_mapping.has(inode)
 }
 
-// The living processes of a renderer at one moment. One that's exiting has no counters.
+// A renderer's processes at one moment.
 pub type Survey {
   pub readonly open_files: OpenFiles = OpenFiles {},
-  counters: Map<ProcessId, Counters?> = Map(),
+  living: List<ProcessId> = [],
+  // These include the zombies' and the tracker's, which hold what finished helpers wrote.
+  counters: Map<ProcessId, Counters> = Map(),
+  // This changes when an orphan ends, if the tracker's counters can't be read.
+  uncounted_orphans: Int = 0,
 }
 
 pub fn Survey.empty() -> Survey { Survey {} }
@@ -29,24 +33,33 @@ pub fn Survey.empty() -> Survey { Survey {} }
 pub fn Survey.of(first: Int) -> Survey {
   root = status(first) else fail io.Error { path: "/proc/{first}", reason: :missing }
   var survey = Survey {}
-  for process in living_descendants(root.parent) {
-    // A process that exits or execs as it's read gives errors, which a second try doesn't.
-    survey.add(process) catch _ { survey.add(process) }
+  for (pid, found) in descendants(root.parent) {
+    process = ProcessId { pid, start_time: found.start_time }
+    if found.is_dead {
+      // Only root may read a zombie's counters. Its parent gets them when it waits for it.
+      survey.counters[process] = counters_of(pid) catch _ { continue }
+    } else {
+      survey.living.push(process)
+
+      // A process that exits or execs as it's read gives errors, which a second try doesn't.
+      survey.add(process) catch _ { survey.add(process) }
+    }
   }
 
+  survey.add_tracker(root.parent)
   survey
 }
 
-pub fn Survey.processes(self) -> List<ProcessId> { @counters.keys() }
+pub fn Survey.processes(self) -> List<ProcessId> { @living }
 
-// Returns how many bytes were written between the two surveys, or none if that makes no sense. What
-// a process wrote counts a second time when its parent waits for it, which errs on the side of
+// Returns how many bytes were written between the two surveys, or none if that isn't known. What a
+// process wrote counts a second time when its parent waits for it, which errs on the side of
 // leaving the renderer alone.
 pub fn Survey.written_since(self, earlier: Survey) -> Size? {
+  if @uncounted_orphans != earlier.uncounted_orphans { return none }
   var total: i128 = 0
-  for process, counters in @counters {
-    now = counters else continue
-    before = if earlier.counters.get(process) is some(some(known)) { known } else { Counters {} }
+  for process, now in @counters {
+    before = earlier.counters.get(process) else Counters {}
     total += max(now.by_calls - before.by_calls, now.to_storage - before.to_storage)
   }
 
@@ -72,32 +85,45 @@ pub fn is_gone(process: ProcessId) -> Bool {
   now.is_dead or now.start_time != process.start_time
 }
 
-fn living_descendants(root: Int) -> List<ProcessId> {
+// With the mount option hidepid, some processes are listed but can't be read.
+fn visible_status(pid: Int) -> Status? {
+  status(pid) catch io.Error { reason: :denied, .. } { none }
+}
+
+fn descendants(root: Int) -> List<(Int, Status)> {
   var children = Map<Int, List<(Int, Status)>>()
   for pid in numbers_in("/proc") {
-    // With the mount option hidepid, other users' processes are listed but can't be read.
-    found = status(pid) catch io.Error { reason: :denied, .. } { continue }
-    if found is some(child) { children.get_or_insert(child.parent, []).push((pid, child)) }
+    child = visible_status(pid) else continue
+    children.get_or_insert(child.parent, []).push((pid, child))
   }
 
-  var living = List<ProcessId>(), parents: List<Int> = [root]
+  var found = List<(Int, Status)>(), parents: List<Int> = [root]
   while parents.pop() is some(parent) {
     for (pid, child) in children.swap_remove(parent) else [] {
       parents.push(pid)
-      if not child.is_dead { living.push(ProcessId { pid, start_time: child.start_time }) }
+      found.push((pid, child))
     }
   }
 
-  living
+  found
 }
 
-fn Survey.add(edit self, process: ProcessId) {
-  thread = running_thread(process.pid) else {
-    // It has let go of its files, but it isn't gone until the kernel has finished with it.
-    @counters[process] = none
+// An orphan's counters pass to the tracker when it ends. Only root may read the tracker's, but
+// anyone can see that it has waited for a process.
+fn Survey.add_tracker(edit self, pid: Int) {
+  tracker = visible_status(pid) else return
+  counters = counters_of(pid) catch io.Error { reason: :denied, .. } {
+    @uncounted_orphans = tracker.child_faults
     return
   }
 
+  @counters[ProcessId { pid, start_time: tracker.start_time }] = counters
+}
+
+fn Survey.add(edit self, process: ProcessId) {
+  // One that's exiting has let go of its files, but isn't gone until the kernel has finished with
+  // it.
+  thread = running_thread(process.pid) else return
   for descriptor in numbers_in("/proc/{thread}/fd") {
     // It was closed.
     @open_files.add(thread, descriptor) catch io.Error { reason: :missing, .. } {}
@@ -107,8 +133,10 @@ fn Survey.add(edit self, process: ProcessId) {
   @open_files.by_mapping.extend(mapped)
 
   // This comes last, so that it fails if the thread went away while the rest was being read.
-  @counters[process] = parsed("/proc/{thread}/io", proc_files.parse_counters)
+  @counters[process] = counters_of(thread)
 }
+
+fn counters_of(pid: Int) -> Counters { parsed("/proc/{pid}/io", proc_files.parse_counters) }
 
 // Once the first thread has exited, a process's files only show under one of the others.
 fn running_thread(pid: Int) -> Int? {

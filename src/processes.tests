@@ -45,6 +45,39 @@ test "a process that exits doesn't hide what the others wrote" {
   expect Survey.of(11).written_since(earlier) == 432
 }
 
+test "what an orphan or a zombie wrote counts, though no survey saw it alive" {
+  add_family()
+  earlier = Survey.of(11)
+  set_written(10, 500)
+  add_process(14, 11)
+  set_written(14, 30)
+  set_status(14, stat_line(11, "Z"))
+  later = Survey.of(11)
+  expect later.written_since(earlier) == 530
+  expect Survey.of(11).written_since(later) == 0
+}
+
+test "where only root may read those counters, the writes are unknown just when an orphan ends" {
+  add_family()
+  add_process(14, 11)
+  set_status(14, stat_line(11, "Z"))
+  Fs.denied = ["/proc/10/io", "/proc/14/io"]
+  earlier = Survey.of(11)
+  expect Survey.of(11).written_since(earlier) == 0
+  set_status(10, stat_line(1, child_faults: 200))
+  later = Survey.of(11)
+  expect later.written_since(earlier) is none
+  expect Survey.of(11).written_since(later) == 0
+}
+
+test "a /proc that hides strangers and the tracker can still be surveyed" {
+  add_family()
+  Fs.denied = ["/proc/10/stat", "/proc/10/io", "/proc/20/stat"]
+  earlier = Survey.of(11)
+  set_written(13, 7)
+  expect Survey.of(11).written_since(earlier) == 7
+}
+
 test "a process that can't be inspected fails the survey" {
   add_family()
   io.save(each<Path>("/proc/12/io", "/proc/12/maps", "/proc/12/stat"), "nonsense")

@@ -115,9 +115,10 @@ fn watch(running: Renderer, plan: Plan, files: Layers) -> Ending {
     invariant Observer.check.calls.size == Countdown.record_check.calls.size
 
     if running.wait(look_interval) is some(ending) { return ending }
-    match countdown.observe(observer.look(running, files)) {
+    look = observer.look(running, files)
+    match countdown.observe(look) {
       :wait => {}
-      :restart_grace => observer.note_activity()
+      :restart_grace => observer.note_activity(look.written)
       :check_layers => countdown.record_check(observer.check(running, plan, files))
       :end_renderer => {
         say("the grace period is over, so the renderer is being ended")
@@ -189,10 +190,15 @@ fn Observer.survey_again(edit self, running: Renderer) -> Size? {
   @survey.written_since(earlier)
 }
 
-fn Observer.note_activity(edit self) {
-  if not @is_blind {
-    @announce("the renderer is still writing, so the grace period starts again")
+fn Observer.note_activity(edit self, written: Size?) {
+  if @is_blind { return }
+  why = if written is none {
+    "a helper's writes can't be counted"
+  } else {
+    "the renderer is still writing"
   }
+
+  @announce("{why}, so the grace period starts again")
 }
 
 // Returns whether every layer passes. It gives up if the renderer exits, since the checks that

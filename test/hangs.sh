@@ -1,15 +1,7 @@
 #!/bin/sh
-# Renderers that say they're done and then hang. One that has more to do first makes the file
-# "survived" when it has done it, which shows that it wasn't ended early.
+# Renderers that say they're done and then hang.
 set -eu
 . "$(dirname "$0")/helpers.sh"
-
-done='echo END > a; echo END > b; echo DONE'
-
-expect_ended_after_work() {
-  expect_outcome 0 hung_after_success
-  [ -e survived ] || die "it was ended early"
-}
 
 begin "a hang, with helpers in other sessions, and a SIGTERM handler that would lose the frame"
 wrapup --grace 1s --report report sh -c "

@@ -2,6 +2,7 @@
 # The stand-in renderers are shell lines, and a good layer is a file whose last line is END.
 
 check='test "$(tail -n 1 "$1")" = END'
+done='echo END > a; echo END > b; echo DONE'
 
 die() {
   echo "$case_name: $*"
@@ -28,6 +29,12 @@ expect_text() { grep -qF -- "$2" "$1" || die "expected '$2' in $1"; }
 expect_outcome() {
   [ "$code" = "$1" ] || die "expected exit code $1, but got $code"
   expect_text err "wrapup: $2: "
+}
+
+# A renderer that has more to do before it hangs makes the file "survived" when it has done it.
+expect_ended_after_work() {
+  expect_outcome 0 hung_after_success
+  [ -e survived ] || die "it was ended early"
 }
 
 # Tests the processes whose ids the renderer put in the file pids.
