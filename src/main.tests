@@ -450,6 +450,24 @@ test "a renderer that outlasts the kill is incomplete" {
   })
 }
 
+test "a renderer at work is left alone unless its first process is seen to have failed" {
+  (line, has_failed) = each(
+    ("nonsense", false),
+    (fake_proc.stat_line(tracker, "Z"), false),
+    (fake_proc.stat_line(tracker, "Z", threads: 2, wait_status: 256), false),
+    (fake_proc.stat_line(tracker, "T", wait_status: 19), false),
+    (fake_proc.stat_line(tracker, "Z", wait_status: 1), true),
+    (fake_proc.stat_line(tracker, "Z", wait_status: 256), true),
+  )
+
+  on_farm(() => {
+    _ = start_hang("99%")
+    on_host(() => fake_proc.set_status(renderer_pid, line))
+    pass_time(1s)
+    expect was_killed() == has_failed
+  })
+}
+
 test "a killed renderer that can't be examined isn't taken for gone" {
   on_farm(() => {
     wrapup = start_hang()

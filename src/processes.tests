@@ -84,6 +84,34 @@ test "a process that can't be inspected fails the survey" {
   expect Survey.of(11) fails io.Error { reason: :invalid, .. }
 }
 
+test "a descriptor that was closed is passed over, but one that can't be read fails the survey" {
+  add_family()
+  io.save("./written", "x")
+  open_file(12, 3, "written", true)
+  Fs.denied = ["/proc/12/fdinfo/3"]
+  expect Survey.of(11) fails io.Error { reason: :denied, .. }
+  Fs.denied = []
+  io.remove("/proc/12/fdinfo/3")
+  expect not is_open("written")
+}
+
+test "whichever call fails once, a survey fails or still finds the open file" {
+  add_family()
+  io.save("./written", "x")
+  open_file(12, 3, "written", true)
+  file = io.stat("./written") else panic("it was just saved")
+  failing_call = each(0..=300)
+  Fs.failing_calls = [failing_call]
+  survey = Survey.of(11) catch e {
+    expect not e.path.contains("/fd") and not e.path.contains("/maps")  // These get a second try.
+    return
+  }
+
+  if failing_call == 300 { expect not Fs.failing_calls.is_empty() }  // No call was left out.
+  expect survey.open_files.has(file.device, file.inode)
+  expect survey.processes().size == 3
+}
+
 test "a process is gone once it's dead or its id is reused, and not while it's exiting" {
   add_family()
   process = ProcessId { pid: 12, start_time: 27289 }

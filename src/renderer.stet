@@ -87,6 +87,13 @@ pub fn Renderer.wait(self, time: Duration) -> Ending? {
 
 // The first process stays a zombie for as long as it has helpers, and /proc shows how it ended.
 fn Renderer.has_failed(self) -> Bool {
+  // This gets the renderer killed at once, so it takes a sight of the failure.
+  claim result
+    == (last processes.status(pid) returned some(seen)
+      and Exec.pid returned pid
+      and seen.is_dead
+      and seen.wait_status != 0)
+
   first = processes.status(Exec.pid(@child)) catch _ { return false }
   first is some(status) and status.is_dead and status.wait_status != 0
 }
