@@ -263,6 +263,25 @@ test "a renderer that's done and hangs is ended, and its layers are checked agai
   })
 }
 
+test "any of the completion messages will do" {
+  message = each("DONE", "Frame written")
+  on_farm(() => {
+    wrapup = start_hang(message, "--done written")
+    write_layers()
+    expect_success_after_grace(wrapup)
+  })
+}
+
+test "the grace period is two minutes by default" {
+  on_farm(() => {
+    on_host(() => fake_proc.add_process(renderer_pid, tracker))
+    _ = start_render(Script { steps: [:stderr("DONE"), :sleep(24h)] })
+    write_layers()
+    pass_time(100s)
+    expect_kill_after_grace()
+  })
+}
+
 test "good layers with no completion message don't get a renderer ended" {
   on_farm(() => {
     _ = start_hang("99%")
@@ -521,16 +540,29 @@ test "an hour for which the machine was paused doesn't use up the grace period" 
   })
 }
 
-test "SIGTERM at any stage leaves nothing running, and the render is incomplete" {
+test "a request to stop at any stage leaves nothing running, and the render is incomplete" {
+  (signal, code) = each<(unix.SignalKind, Int)>((:term, 143), (:int, 130), (:hup, 129))
   delay = each(0s, 1s, 10s, 1m)
   on_farm(() => {
     wrapup = start_hang(options: "--report report.json")
     write_layers()
     pass_time(delay)
-    wrapup.signal(:term)
-    expect wrapup.wait_for_exit(15s) == 143
+    wrapup.signal(signal)
+    expect wrapup.wait_for_exit(15s) == code
     expect was_killed()
     report = read_file("report.json") else panic("it's saved before the render")
     expect report.starts_with(`{"outcome":"incomplete","reason":"wrapup was told to stop"`)
+  })
+}
+
+test "SIGTERM during the final checks leaves the render incomplete" {
+  on_farm(() => {
+    wrapup = start_render(exits_with(0), "--report report.json")
+    write_layers()
+    pass_time(10.5s)
+    wrapup.signal(:term)
+    expect wrapup.wait_for_exit(15s) == 143
+    report = read_file("report.json") else panic("it's saved before the render")
+    expect report.starts_with(`{"outcome":"incomplete","reason":"the renderer exited with code 0"`)
   })
 }

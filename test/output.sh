@@ -45,6 +45,18 @@ for stream in 1 2; do
   expect_outcome 0 finished
 done
 
+begin "a renderer that's held up on one stream while it logs on the other"
+piped --grace 2s sh -c 'echo END > a; echo DONE; sleep 1
+  while :; do echo waiting >&2; sleep 0.1; done & seq 100000; kill $!' 2> err \
+  | { sleep 6; cat > out; }
+code=$(cat code)
+expect_outcome 0 finished
+
+begin "a hang whose log has no reader"
+piped --grace 1s --report err sh -c 'sleep 1; echo END > a; echo DONE; sleep 50' 2>&1 | true
+[ "$(cat code)" = 0 ] || die "it exited with $(cat code)"
+expect_text err '"outcome":"hung_after_success"'
+
 # Like C's stdio, Python holds back what it prints to a pipe until it exits.
 begin "a renderer that buffers its completion message"
 piped --terminal --grace 1s sh -c 'setsid sleep 50 & echo $! > pids; echo END > a
