@@ -58,16 +58,16 @@ pub fn Checker.check_all(self, files: Layers) -> List<Finding> {
   // A layer only passes if both found it ready, which means new and closed, and in the same state.
   claim every at in 0..result.size {
     if result[at] is :passed {
-      last Layers.look returned at_end
-        and at_end[at] is :ready(_, _)
-        and every Layers.look returned states { states[at] == at_end[at] }
+      last Layers.look returned final
+        and final[at] is :ready(_, _)
+        and every Layers.look returned states { states[at] == final[at] }
     }
   }
 
   // A good frame is never turned down.
-  claim if last Layers.look returned at_end
-      and at_end.all(state => state is :ready(_, _))
-      and (every Layers.look returned states { states == at_end })
+  claim if last Layers.look returned final
+      and final.all(state => state is :ready(_, _))
+      and (every Layers.look returned states { states == final })
       and not Checker.check returned :failed(_) {
     result.all(finding => finding is :passed)
   }
@@ -76,13 +76,26 @@ pub fn Checker.check_all(self, files: Layers) -> List<Finding> {
   before = files.look(edit events)
   var findings = List<Finding>()
   for at, layer in files.list() {
+    // Only a layer that was ready can have passed.
+    invariant every done in 0..at {
+      if findings[done] is :passed { before[done] is :ready(_, _) }
+    }
+
     findings.push(match before[at] {
       :ready(_, _) => @check(layer)
       :not_ready(problem) => :failed(problem.describe())
     })
   }
 
-  for at, state in files.look(edit events) {
+  at_end = files.look(edit events)
+  for at, state in at_end {
+    // A pass survives only if its file is unchanged.
+    invariant every index in 0..findings.size {
+      if findings[index] is :passed {
+        before[index] is :ready(_, _) and (index >= at or at_end[index] == before[index])
+      }
+    }
+
     if findings[at] is :passed and state != before[at] {
       findings[at] = :failed("its file changed during the checks")
     }

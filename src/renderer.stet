@@ -64,6 +64,11 @@ fn open_terminal() -> (Conn, Conn) {
 // Waits for all of its processes to end. Returns none if some are still running after that time.
 pub fn Renderer.wait(self, time: Duration) -> Ending? {
   claim if succeeds { result != :forced }
+  claim if fails { tasks.Tasks.canceled returned true }
+  claim if succeeds {
+    (result is none) == (last exec.wait_for_end returned :timed_out)
+  }
+
   claim if succeeds and result is some(:exited(code)) {
     last exec.wait_for_end returned status and status == :exited(code)
   }

@@ -98,6 +98,16 @@ fn watch(running: Renderer, plan: Plan, files: Layers) -> Ending {
   }
 
   claim if succeeds and result is :forced { Renderer.kill returned :forced }
+  claim if succeeds and result is :exited(code) { last Renderer.wait returned some(:exited(code)) }
+
+  // Giving up on the renderer would also kill it, so that takes its end, the kill or a cancel.
+  claim if Renderer.kill never called {
+    if succeeds {
+      last Renderer.wait returned some(ending) and ending == result
+    } else {
+      Renderer.wait failed _
+    }
+  }
 
   // Before the message no file is examined, so hours of rendering cost the file server nothing.
   while not Output.has_message() {
