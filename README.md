@@ -37,19 +37,48 @@ Exit code 2 means that the setup was wrong and nothing was started, and 3 that t
 couldn't be saved.
 
 ## What's proved
+Each proof is about what wrapup saw. Whether it saw everything is in the next section.
+
+**Ending a renderer**
 - A renderer is killed as hung only after a completion message was seen, the latest round of checks
-  passed every layer, and the countdown said that the grace period was over.
+  passed every layer, the latest look found every layer ready and counted the renderer's writes, and
+  the countdown said that the grace period was over. Otherwise it's only ended if its first process
+  was seen to have failed, or the wait for it was canceled, as by SIGTERM.
 - The countdown never says so while a layer is seen to be unready or changed. Either one voids the
   checks, and the next grace period starts in full. So it does after too many bytes were written
   elsewhere, or a look that couldn't count them. Otherwise it says so exactly when the time is up.
-- An ending counts as forced only if the test that the renderer's processes are gone said yes, and
-  the deciding checks are run after that.
+- The countdown has the `--grace` and `--write-allowance` that were given, and gets each look once,
+  unaltered. A look counts no more time than the clock shows since the previous look or check.
+- A layer is ready only if it's a regular file, isn't empty, wasn't seen to be open for writing, and
+  differs in inode, size or modified time from any that was there before the render. Two looks at it
+  differ if any of those does, or its device, its changed time or its count of inotify's events.
+
+**The outcome**
+- An ending is forced only if the renderer was sent SIGKILL, its first process died of that signal
+  or exited with 0, and each process from the latest look was then seen to be gone. One that can't
+  be examined isn't gone.
+- The deciding checks run after the ending, on the layers that were given. A layer passes only if
+  its check passed, and it was ready and the same before the first check and after the last. If all
+  of them meet that, all pass.
 - The outcome is a success exactly when the renderer exited with 0 or its ending was forced, and
-  every layer's final finding is a pass. That takes a passed run of the check on each layer.
+  every layer passes.
+- The exit code is 0 for a success and 1 for an incomplete render, unless it's 2 because nothing was
+  started or 3 because saving the report failed. With 0 or 1, the last thing saved to `--report` is
+  JSON that has that outcome and says which layers passed. One that says incomplete is saved before
+  the renderer starts. Ending by a signal that wrapup received, in place of a code, is only tested.
 
 ## What's only tested
-Gathering the evidence is only tested: finding the message, reading /proc and inotify, telling a new
-file from an old one, measuring time, reading the check's exit code, and seeing that processes are
-gone. So are relaying output, signals, the report file and the program's exit code. src/main.tests
-runs the program in simulated time, and test/ runs it on real processes, which needs python3. It
-hasn't been tried with a real renderer, on NFS or as a user other than root.
+- Gathering the evidence: finding the message, reading /proc to find the renderer's processes, their
+  open files and their write counters, adding those up, and counting inotify's events. NOTES.md
+  lists the writes that Linux doesn't show.
+- That a renderer which is done does get ended in the end.
+- Reading the command line, and running the renderer and the check with the right arguments.
+- Relaying output, the log, the report's wording and field names, and signals.
+
+src/main.tests runs the program in simulated time, and test/ runs it on real processes, which needs
+python3. One rule is checked at run time: a report has one finding for each layer.
+
+It hasn't been tried with a real renderer, on NFS or as a user other than root. test/unprivileged.sh
+comes closest, as root with no capabilities. That can still open files that root owns, such as those
+in /proc of a process that's exiting. So before using wrapup on a farm, run `stet test --scripts` as
+the farm's user.
