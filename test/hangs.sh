@@ -82,3 +82,19 @@ check='kill -0 "$(cat pids)"'
 wrapup --grace 1s sh -c "echo \$\$ > pids; $done; sleep 50"
 expect_outcome 1 incomplete
 expect_text err 'was ended'
+
+# Each cleaner waits for the end of a pipe that only the first process holds open.
+begin "cleaners in other sessions that would remove the frame if they saw the renderer die"
+wrapup --grace 1s python3 -c '
+import os, sys, time
+death, life = os.pipe()
+for cleaner in range(50):
+    if os.fork() == 0:
+        os.setsid()
+        os.close(life)
+        os.read(death, 1)
+        os.remove("a")
+        os._exit(0)
+os.system(sys.argv[1])
+time.sleep(50)' "$done"
+expect_outcome 0 hung_after_success
