@@ -125,6 +125,13 @@ pub fn Renderer.kill(self, known: [ProcessId], patience: Duration) -> Ending {
   claim before Exec.signal(_, signal, whole_group) { signal is :kill and whole_group }
   claim before Renderer.wait(_, _) { Exec.signal called }
 
+  // No process is left running to see another die, and clean up after it.
+  claim before Exec.signal(_, _, _) {
+    every process in known {
+      ProcessControl.signal_exact(process.pid, process.start_time, :stop) called
+    }
+  }
+
   deadline = Clock.monotonic() + patience
 
   // If this fails, the renderer has either just exited or will be found to have survived.
