@@ -27,7 +27,8 @@
 6. A renderer that's done and hangs does get ended, and its frame counts as a success.
 
 ## Other rules
-- A hung renderer gets SIGKILL with no SIGTERM first, since a handler might remove its output.
+- A hung renderer gets SIGKILL with no SIGTERM first, since a handler might remove its output. All
+  its processes get SIGSTOP just before, so that none can clean up after another's death.
 - If it's still there after `--kill-timeout`, the render is incomplete.
 - A completion message is matched as exact text anywhere in a stream. It isn't needed for a normal
   finish, but without one a hang is never ended.

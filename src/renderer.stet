@@ -134,6 +134,11 @@ pub fn Renderer.kill(self, known: [ProcessId], patience: Duration) -> Ending {
 
   deadline = Clock.monotonic() + patience
 
+  // This fails for one that has gone, or that couldn't be killed either.
+  for process in known {
+    _ = ProcessControl.signal_exact(process.pid, process.start_time, :stop)
+  }
+
   // If this fails, the renderer has either just exited or will be found to have survived.
   _ = Exec.signal(@child, :kill, true)
   ending = @wait(patience) else return :survived

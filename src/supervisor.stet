@@ -32,6 +32,7 @@ pub fn render(plan: Plan, files: Layers) -> Ending {
   // own command.
   claim before Renderer.stop(_) { watch failed _ }
   claim never uses Exec.signal except [Renderer.wait, Renderer.kill, Renderer.stop, Checker.run]
+  claim never uses ProcessControl except [Renderer.kill]
   claim never uses Renderer.kill except [watch]
 
   running = Renderer.start(plan.launch) catch NotStarted(e) { return :not_started(e.why) }
