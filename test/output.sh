@@ -74,3 +74,12 @@ cmp noise out
 begin "on a terminal too, a helper may write after the first process has exited"
 piped --terminal sh -c '(sleep 1; echo END > a) &' > out 2> err
 expect_outcome 0 finished
+
+# The pipe fills up during the grace period, and is read again in the middle of the second write.
+begin "a log that holds up wrapup itself doesn't put off the kill until a layer is half written"
+{
+  { sleep 2; head -c 200000 /dev/zero; } &
+  piped --grace 3s --report err sh -c 'echo END > a; echo DONE
+    sleep 6; { echo half; sleep 3; echo END; } > a' 2>&1
+} | { sleep 7; cat > out; }
+[ "$(cat code)" = 0 ] || die "the frame was lost"
