@@ -124,6 +124,7 @@ pub fn Renderer.kill(self, known: [ProcessId], patience: Duration) -> Ending {
 
   claim before Exec.signal(_, signal, whole_group) { signal is :kill and whole_group }
   claim before Renderer.wait(_, _) { Exec.signal called }
+  claim before Log.line(_) { Exec.signal called }
 
   // No process is left running to see another die, and clean up after it.
   claim before Exec.signal(_, _, _) {

@@ -91,6 +91,11 @@ fn watch(running: Renderer, plan: Plan, files: Layers) -> Ending {
       and bytes <= plan.write_allowance
   }
 
+  // That look mustn't go stale, and a line for the log can wait for any length of time.
+  claim before Renderer.kill(_, _, _) {
+    after Countdown.observe returned :end_renderer { Log.line never called }
+  }
+
   // It then waits for all the processes that this look found.
   claim before Renderer.kill(_, known, patience) {
     last Renderer.survey returned survey
@@ -158,6 +163,11 @@ fn Observer.look(edit self, running: Renderer, files: Layers) -> Look {
     last Renderer.survey returned survey
       and identical(survey, @survey)
       and survey.written_since(old @survey) == bytes
+  }
+
+  // One that could lead to the kill isn't held up by the log.
+  claim if result.written is some(_) and result.layers.all(state => state is :ready(_, _)) {
+    Log.line never called
   }
 
   // It never counts more time than the clock shows since the previous one.
