@@ -4,6 +4,7 @@ import net { Conn }
 import tasks
 import unix
 import ./processes { ProcessId, Survey }
+import ./report { say }
 import ./verdict { Ending }
 
 pub data Launch { program: Text, arguments: List<Text>, on_terminal: Bool }
@@ -124,6 +125,8 @@ pub fn Renderer.kill(self, known: [ProcessId], patience: Duration) -> Ending {
 
   claim before Exec.signal(_, signal, whole_group) { signal is :kill and whole_group }
   claim before Renderer.wait(_, _) { Exec.signal called }
+
+  // A full log can't put off the kill.
   claim before Log.line(_) { Exec.signal called }
 
   // No process is left running to see another die, and clean up after it.
@@ -142,6 +145,7 @@ pub fn Renderer.kill(self, known: [ProcessId], patience: Duration) -> Ending {
 
   // If this fails, the renderer has either just exited or will be found to have survived.
   _ = Exec.signal(@child, :kill, true)
+  say("the grace period is over, so the renderer is being ended")
   ending = @wait(patience) else return :survived
 
   // The runtime stops waiting after some seconds, and a large renderer can take longer to die.

@@ -129,6 +129,7 @@ fn watch(running: Renderer, plan: Plan, files: Layers) -> Ending {
     invariant (countdown.grace, countdown.allowance) == (plan.grace, plan.write_allowance)
     invariant Observer.look.calls.size == Countdown.observe.calls.size
     invariant Observer.check.calls.size == Countdown.record_check.calls.size
+    invariant not Countdown.observe returned :end_renderer
 
     if running.wait(look_interval) is some(ending) { return ending }
     look = observer.look(running, files)
@@ -136,10 +137,7 @@ fn watch(running: Renderer, plan: Plan, files: Layers) -> Ending {
       :wait => {}
       :restart_grace => observer.note_activity(look.written)
       :check_layers => countdown.record_check(observer.check(running, plan, files))
-      :end_renderer => {
-        say("the grace period is over, so the renderer is being ended")
-        return running.kill(observer.survey.processes(), plan.kill_timeout)
-      }
+      :end_renderer => return running.kill(observer.survey.processes(), plan.kill_timeout)
     }
   }
 }
@@ -166,7 +164,7 @@ fn Observer.look(edit self, running: Renderer, files: Layers) -> Look {
   }
 
   // One that could lead to the kill isn't held up by the log.
-  claim if result.written is some(_) and result.layers.all(state => state is :ready(_, _)) {
+  claim if result.written is not none and result.layers.all(state => state is :ready(_, _)) {
     Log.line never called
   }
 
