@@ -3,10 +3,13 @@
 set -eu
 . "$(dirname "$0")/helpers.sh"
 
+# Waits up to 30 s for a file to have something in it.
+wait_for() { for _ in $(seq 300); do [ -s "$1" ] || sleep 0.1; done; }
+
 # Starts a renderer, waits for it to make the file pids, and sends wrapup a signal.
 interrupt() {
   "$PROGRAM" --layer beauty=a --done DONE --check "$check" --report report sh -c "$2" > out 2> err &
-  for _ in $(seq 300); do [ -s pids ] || sleep 0.1; done
+  wait_for pids
   kill "-$1" $!
   code=0
   wait $! || code=$?
@@ -28,3 +31,27 @@ interrupt KILL 'setsid sleep 50 & echo $! $$ > pids; wait'
 sleep 3
 expect_text report '"outcome":"incomplete"'
 expect_gone
+
+# The log's reader takes 4 KB at a time, and pauses for that many seconds in between.
+for stream in 1 2; do
+  for pause in 0.1 50; do
+    begin "SIGTERM is passed on while stream $stream is held up for $pause s at a time"
+    mkfifo log
+    python3 -c "import os, time
+while os.read(0, 4096): time.sleep($pause)" < log &
+    reader=$!
+    eval "exec 3> out 4> err $((stream + 2))> log"
+    "$PROGRAM" --layer beauty=a --done DONE --check "$check" sh -c "
+      trap 'echo > terminated; exit' TERM; yes >&$stream & echo \$! \$\$ > pids; wait" >&3 2>&4 &
+    wait_for pids
+    sleep 0.5
+    kill $!
+    wait_for terminated
+    kill $reader
+    code=0
+    wait $! || code=$?
+    [ -e terminated ] || die "the renderer didn't get it"
+    [ "$code" = 143 ] || die "expected exit code 143, but got $code"
+    expect_gone
+  done
+done
