@@ -1,5 +1,7 @@
 // Runs the renderer and watches it until it's gone.
+import io
 import tasks
+import unix
 import ./checker { Checker }
 import ./countdown { Countdown, Look }
 import ./layers { Layers }
@@ -34,6 +36,10 @@ pub fn render(plan: Plan, files: Layers) -> Ending {
   claim never uses Exec.signal except [Renderer.wait, Renderer.kill, Renderer.stop, Checker.run]
   claim never uses ProcessControl except [Renderer.kill]
   claim never uses Renderer.kill except [watch]
+
+  // The renderer's output mustn't hold up a request to stop, and these writes block every task.
+  claim never uses Stderr.write
+  claim never uses Console.print except [io.write_stdout]
 
   running = Renderer.start(plan.launch) catch NotStarted(e) { return :not_started(e.why) }
   with Output = Progress.new() {
