@@ -77,12 +77,6 @@ wrapup --grace 1s $(seq -f '--layer=aov=%g' 100) sh -c "
 expect_outcome 0 hung_after_success
 expect_gone
 
-begin "a layer that only passes while the renderer lives"
-check='kill -0 "$(cat pids)"'
-wrapup --grace 1s sh -c "echo \$\$ > pids; $done; sleep 50"
-expect_outcome 1 incomplete
-expect_text err 'was ended'
-
 # Each cleaner waits for the end of a pipe that only the first process holds open.
 begin "cleaners in other sessions that would remove the frame if they saw the renderer die"
 wrapup --grace 1s python3 -c '
@@ -98,3 +92,9 @@ for cleaner in range(50):
 os.system(sys.argv[1])
 time.sleep(50)' "$done"
 expect_outcome 0 hung_after_success
+
+begin "a layer that only passes while the renderer lives"
+check='kill -0 "$(cat pids)"'
+wrapup --grace 1s sh -c "echo \$\$ > pids; $done; sleep 50"
+expect_outcome 1 incomplete
+expect_text err 'was ended'
