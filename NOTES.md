@@ -43,6 +43,7 @@
 - A layer whose file changes during the final checks, or is open for writing then, fails.
 - SIGTERM, SIGINT or SIGHUP to wrapup sends the renderer SIGTERM, and SIGKILL 10 s later. The render
   is incomplete, and wrapup ends by the signal it got. If wrapup is killed, so is the renderer.
+  A log that isn't read delays SIGTERM by 5 s at most, and wrapup gives up on it after 20 s.
 - The report is replaced at the start by one that says incomplete, so an old success can't linger.
 - Output that can't be passed on is dropped with one warning, and doesn't affect the outcome.
 - The renderer inherits standard input, unless that's a terminal.

@@ -1,4 +1,5 @@
 // Passes the renderer's output on unchanged, and looks in it for a completion message.
+import exec
 import io
 import net { ConnId }
 import tasks
@@ -25,7 +26,13 @@ fn Progress.is_backed_up(self) -> Bool { @writes_under_way > 0 }
 fn Progress.begin_write(edit self) { @writes_under_way += 1 }
 fn Progress.end_write(edit self) { @writes_under_way -= 1 }
 
-pub type Destination = stdout | stderr
+// A write to `stderr` lets other tasks run while it waits for the reader. `blocking_stderr`
+// doesn't.
+pub type Destination = stdout | stderr(ConnId) | blocking_stderr
+
+pub fn open_stderr() -> Destination {
+  if Exec.standard_stream(:error) is :ok(conn) { :stderr(conn) } else { :blocking_stderr }
+}
 
 const piece_bytes = 65536
 
@@ -58,7 +65,10 @@ fn next_piece(source: ConnId) -> List<u8>? {
 fn write(destination: Destination, piece: [u8]) {
   match destination {
     :stdout => io.write_stdout(piece)
-    :stderr => if Stderr.write(piece) is :failed(reason) {
+    :stderr(conn) => if Net.write(conn, piece) is not :sent {
+      fail io.Error { path: "stderr", reason: :closed }
+    }
+    :blocking_stderr => if Stderr.write(piece) is :failed(reason) {
       fail io.Error { path: "stderr", reason }
     }
   }

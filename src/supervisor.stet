@@ -38,29 +38,41 @@ pub fn render(plan: Plan, files: Layers) -> Ending {
   claim never uses Renderer.kill except [watch]
 
   // The renderer's output mustn't hold up a request to stop, and these writes block every task.
-  claim never uses Stderr.write
+  claim before Stderr.write(_) { Exec.standard_stream returned :failed(_) }
   claim never uses Console.print except [io.write_stdout]
 
   running = Renderer.start(plan.launch) catch NotStarted(e) { return :not_started(e.why) }
   with Output = Progress.new() {
-    relaying(running, plan, () => watch(running, plan, files)) catch Interrupted(_) {
-      tasks.uncanceled(forever, () => relaying(running, plan, () => running.stop()))
+    relaying(running, plan, () => watch(running, plan, files) catch Interrupted(_) {
+      tasks.uncanceled(forever, () => running.stop())
       :interrupted
-    }
+    })
   }
 }
 
-// Relays the renderer's output for as long as `work` takes.
-fn relaying<T: Owned, E>(running: Renderer, plan: Plan, work: fn() -> T fails E) -> T fails E {
-  tasks.cancel_when(work, () => {
-    _ = tasks.all(
-      () => relay.run(running.stdout.id(), :stdout, Finder.new(plan.messages)),
-      () => relay.run(running.stderr.id(), :stderr, Finder.new(plan.messages)),
-    )
+// Relays the renderer's output for as long as `work` takes. A cancel only reaches `work`, which can
+// then stop the renderer without waiting for the log's reader, and have its last words relayed.
+fn relaying(running: Renderer, plan: Plan, work: fn() -> Ending) -> Ending {
+  work_is_over = tasks.Notify.new()
+  (ending, _) = tasks.all(
+    () => {
+      ending = work()
+      work_is_over.wake_all()
+      ending
+    },
+    () => tasks.uncanceled(forever, () => {
+      tasks.cancel_on_wake(work_is_over, () => relay_both(running, plan.messages))
+    }),
+  )
 
-    // A renderer that closes its output may still be working.
-    _ = tasks.sleep(forever)
-  })
+  ending
+}
+
+fn relay_both(running: Renderer, messages: [List<u8>]) {
+  _ = tasks.all(
+    () => relay.run(running.stdout.id(), :stdout, Finder.new(messages)),
+    () => relay.run(running.stderr.id(), relay.open_stderr(), Finder.new(messages)),
+  )
 }
 
 fn watch(running: Renderer, plan: Plan, files: Layers) -> Ending {
