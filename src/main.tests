@@ -2,6 +2,7 @@
 import exec { Script, ScriptStep }
 import file_details
 import io
+import system
 import tasks
 import unix
 import ./fake_proc
@@ -157,6 +158,20 @@ test "a report that can't be saved, or would replace a layer, is refused before 
     expect run_command("{job} --report {path} render").exit_code == 2
     expect Exec.calls.is_empty()
     expect read_file("depth.exr") == "depth" and read_file("beauty.exr") is none
+  })
+}
+
+test "a report that only turns out to be a layer's file after the start doesn't replace the frame" {
+  (link, file) = each(("report.json", "depth.exr"), ("depth.exr", "report.json"))
+  on_farm(() => {
+    on_host(() => file_details.make_symlink(system.any_path(file), system.any_path(link)))
+    wrapup = start_render(exits_with(0), "--report report.json")
+    write_file("beauty.exr", "beauty")
+    write_file(file, "depth")
+    code = wrapup.wait_for_exit(1m)
+    expect read_file(file) == "depth"
+    expect code == 3
+    expect wrapup.stderr().ends_with("the report wasn't saved: --report names a layer's file\n")
   })
 }
 
