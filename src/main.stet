@@ -63,11 +63,13 @@ claim before supervisor.render(plan, files) {
 }
 
 claim before Layers.new(given) {
-  last cli.read<Options> returned options
-    and given.size == options.layer.size
-    and every at, (name, file) in options.layer {
-      given[at].name == name and identical(given[at].path, file.path())
-    }
+  last cli.read<Options> returned options and are_layers_of(given, options)
+}
+
+spec fn are_layers_of(given: [Layer], options: Options) -> Bool {
+  given.size == options.layer.size and every at, (name, file) in options.layer {
+    given[at].name == name and identical(given[at].path, file.path())
+  }
 }
 
 // Every check is the user's.
@@ -95,11 +97,21 @@ const report_lost: u8 = 3
 
 // Replaces any earlier attempt's report, which also shows early whether one can be saved.
 fn begin_report(path: Path, expected: [Layer]) {
-  if expected.any(layer => io.is_within(path, layer.path)) {
-    fail error.other("--report names a layer's file")
-  }
-
+  if names_a_layer(path, expected) { fail error.other("--report names a layer's file") }
   io.save(path, Report.pending().to_json())
+}
+
+fn names_a_layer(path: Path, expected: [Layer]) -> Bool {
+  expected.any(layer => io.is_within(path, layer.path))
+}
+
+// A save mustn't replace a frame, so each one follows a comparison of its own with the layers.
+claim before io.save(path, _) {
+  last names_a_layer(compared, expected) returned false
+    and identical(compared, path)
+    and names_a_layer.calls.size == io.save.calls.size + 1
+    and last cli.read<Options> returned options
+    and are_layers_of(expected, options)
 }
 
 // An earlier attempt's report is replaced before the render, and the only other one is the verdict.
