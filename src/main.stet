@@ -95,10 +95,10 @@ claim before Report.new(ending, listed, findings) {
 const wrong_setup: u8 = 2
 const report_lost: u8 = 3
 
-// Replaces any earlier attempt's report, which also shows early whether one can be saved.
-fn begin_report(path: Path, expected: [Layer]) {
+// Links can make two paths one file at any time, even if they weren't when the render began.
+fn save_report(summary: Report, path: Path, expected: [Layer]) {
   if names_a_layer(path, expected) { fail error.other("--report names a layer's file") }
-  io.save(path, Report.pending().to_json())
+  io.save(path, summary.to_json())
 }
 
 fn names_a_layer(path: Path, expected: [Layer]) -> Bool {
@@ -144,7 +144,7 @@ fn main() -> u8 {
   } else {
     last cli.read<Options> returned options
       and last Report.new returned summary
-      and if io.save failed _ {
+      and if io.save failed _ or names_a_layer failed _ or names_a_layer returned true {
         result == 3
       } else {
         is_saved(summary, options) and result == if summary.outcome is :incomplete { 1 } else { 0 }
@@ -155,7 +155,8 @@ fn main() -> u8 {
   expected = options.layer.map(((name, file)) => Layer { name, path: file.path() })
   report_path = options.report?.path()
   files = {
-    if report_path is some(path) { begin_report(path, expected) }
+    // This replaces any earlier attempt's report, and shows early whether one can be saved.
+    if report_path is some(path) { save_report(Report.pending(), path, expected) }
     Layers.new(expected)
   } catch e {
     return io.report(wrong_setup, "wrapup: {e}")
@@ -171,7 +172,7 @@ fn main() -> u8 {
   if received is some(signal) { Signals.exit_with_signal(signal) }
   summary.log()
   if report_path is some(path) {
-    io.save(path, summary.to_json()) catch e {
+    save_report(summary, path, expected) catch e {
       return io.report(report_lost, "wrapup: the report wasn't saved: {e}")
     }
   }
