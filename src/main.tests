@@ -161,6 +161,20 @@ test "a report that can't be saved, or would replace a layer, is refused before 
   })
 }
 
+test "an earlier attempt's success doesn't linger when a layer's path can't be examined" {
+  path = each("file/normals.exr", "loop", "forbidden.exr")
+  on_farm(() => {
+    write_file("report.json", `{"outcome":"finished"}`)
+    write_file("file", "not a folder")
+    on_host(() => file_details.make_symlink("loop", "loop"))
+    main_host().edit_disk(disk => { disk.denied = ["forbidden.exr"] })
+    expect run_command("{job} --layer normals={path} --report report.json render").exit_code == 2
+    expect Exec.calls.is_empty()
+    expect read_file("report.json") is some(report)
+      and report.starts_with(`{"outcome":"incomplete"`)
+  })
+}
+
 test "a report that only turns out to be a layer's file after the start doesn't replace the frame" {
   (link, file) = each(("report.json", "depth.exr"), ("depth.exr", "report.json"))
   on_farm(() => {
