@@ -151,6 +151,11 @@ fn main() -> u8 {
       }
   }
 
+  // Even if nothing starts, an earlier attempt's report is only left if it can't be replaced.
+  claim io.save called
+    or names_a_layer returned true
+    or not any cli.read<Options> returned options { options.report is some(_) }
+
   options = cli.read<Options>("wrapup") catch e { return cli.report(e) }
   expected = options.layer.map(((name, file)) => Layer { name, path: file.path() })
   report_path = options.report?.path()
