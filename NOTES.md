@@ -45,5 +45,6 @@
   is incomplete, and wrapup ends by the signal it got. If wrapup is killed, so is the renderer.
   A log that isn't read delays SIGTERM by 5 s at most, and wrapup gives up on it after 20 s.
 - The report is replaced at the start by one that says incomplete, so an old success can't linger.
+  A wrong command line leaves it as it was. It's never saved over a file that a layer's path leads to.
 - Output that can't be passed on is dropped with one warning, and doesn't affect the outcome.
 - The renderer inherits standard input, unless that's a terminal.

@@ -101,8 +101,9 @@ fn save_report(summary: Report, path: Path, expected: [Layer]) {
   io.save(path, summary.to_json())
 }
 
+// A layer whose path can't be followed mustn't stop the report that says so.
 fn names_a_layer(path: Path, expected: [Layer]) -> Bool {
-  expected.any(layer => io.is_within(path, layer.path))
+  expected.any(layer => io.is_within(path, layer.path) catch _ { false })
 }
 
 // A save mustn't replace a frame, so each one follows a comparison of its own with the layers.
@@ -144,7 +145,7 @@ fn main() -> u8 {
   } else {
     last cli.read<Options> returned options
       and last Report.new returned summary
-      and if io.save failed _ or names_a_layer failed _ or names_a_layer returned true {
+      and if io.save failed _ or names_a_layer returned true {
         result == 3
       } else {
         is_saved(summary, options) and result == if summary.outcome is :incomplete { 1 } else { 0 }
@@ -154,7 +155,7 @@ fn main() -> u8 {
   // Even if nothing starts, an earlier attempt's report is only left if it can't be replaced.
   claim io.save called
     or names_a_layer returned true
-    or not any cli.read<Options> returned options { options.report is some(_) }
+    or not any cli.read<Options> returned options { options.report is not none }
 
   options = cli.read<Options>("wrapup") catch e { return cli.report(e) }
   expected = options.layer.map(((name, file)) => Layer { name, path: file.path() })

@@ -162,14 +162,16 @@ test "a report that can't be saved, or would replace a layer, is refused before 
 }
 
 test "an earlier attempt's success doesn't linger when a layer's path can't be examined" {
-  path = each("file/normals.exr", "loop", "forbidden.exr")
+  // A path through a file only counts as missing, so that render starts.
+  (path, code) = each(("file/normals.exr", 1), ("loop", 2), ("forbidden.exr", 2))
   on_farm(() => {
+    Exec.register("render", Script {})
     write_file("report.json", `{"outcome":"finished"}`)
     write_file("file", "not a folder")
     on_host(() => file_details.make_symlink("loop", "loop"))
     main_host().edit_disk(disk => { disk.denied = ["forbidden.exr"] })
-    expect run_command("{job} --layer normals={path} --report report.json render").exit_code == 2
-    expect Exec.calls.is_empty()
+    expect run_command("{job} --layer normals={path} --report report.json render").exit_code == code
+    expect Exec.calls.is_empty() == (code == 2)
     expect read_file("report.json") is some(report)
       and report.starts_with(`{"outcome":"incomplete"`)
   })
