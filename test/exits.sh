@@ -27,6 +27,16 @@ kill $!
 expect_outcome 1 incomplete
 expect_text err 'layer depth: its file is open for writing'
 
+begin "a layer that a stranger still has open for writing, and whose path is a link"
+ln -s real b
+exec 3>> real
+sleep 50 &
+exec 3>&-
+wrapup sh -c 'echo END > a; echo END > b'
+kill $!
+expect_outcome 1 incomplete
+expect_text err 'layer depth: its file is open for writing'
+
 begin "a check that changes the file that it passes"
 (
   check='echo END >> "$1"'
