@@ -40,7 +40,9 @@
   and a pause of wrapup itself counts for a second at most.
 - Layers are checked one at a time. While the renderer runs, a check that fails or times out is
   tried again when a file changes, or after a grace period. A final check gets one try.
-- A layer whose file changes during the final checks, or is open for writing then, fails.
+- A layer whose file changes during the final checks, or is open for writing then, fails. A writer
+  that the renderer didn't start is only seen on a local disk, and without root only in a file that
+  the user owns and can read.
 - SIGTERM, SIGINT or SIGHUP to wrapup sends the renderer SIGTERM, and SIGKILL 10 s later. The render
   is incomplete, and wrapup ends by the signal it got. If wrapup is killed, so is the renderer.
   A log that isn't read delays SIGTERM by 5 s at most, and wrapup gives up on it after 20 s.

@@ -99,8 +99,10 @@ fn Expected.state(self, events: WriteEvents, open_files: OpenFiles) -> State {
   claim if succeeds and result is :ready(version, writes_seen) {
     last file_details.metadata returned some(file)
       and is_stamp_of(version, file)
+      and last behind_link(given) returned target
+      and identical(given, @layer.path)
       and last io.is_open_for_writing(tested) returned _
-      and identical(tested, @layer.path)
+      and identical(tested, target)
       and last WriteEvents.count(_, watched) returned count
       and identical(watched, @layer.path)
       and count == writes_seen
@@ -114,8 +116,13 @@ fn Expected.state(self, events: WriteEvents, open_files: OpenFiles) -> State {
   if open_files.has(file.device, file.inode) { return :not_ready(:open) }
 
   // This also sees writers that the renderer didn't start, but only on a local disk.
-  if io.is_open_for_writing(@layer.path) == true { return :not_ready(:open) }
+  if io.is_open_for_writing(behind_link(@layer.path)) == true { return :not_ready(:open) }
   :ready(now, events.count(@layer.path))
+}
+
+// Returns the path of the file itself, for a call that doesn't follow links.
+fn behind_link(path: Path) -> Path {
+  if io.stat_no_follow(path)?.kind == :link { system.any_path(io.real_path(path)) } else { path }
 }
 
 fn stamp(file: unix.Metadata) -> Stamp {

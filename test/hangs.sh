@@ -23,34 +23,6 @@ wrapup --grace 2s sh -c "
   touch survived; sleep 50"
 expect_ended_after_work
 
-# Only /proc can tell that these are open, as on NFS, since the layer's path is a link.
-begin "an orphan that holds a layer open"
-wrapup --grace 1s sh -c "
-  ln -s real b; (setsid sh -c 'sleep 3; touch survived' 3>> real &)
-  $done; sleep 50"
-expect_ended_after_work
-expect_text err 'layer depth: its file is open for writing'
-
-begin "a layer that stays mapped, in a process whose first thread has exited"
-wrapup --grace 1s python3 -c '
-import ctypes, os, threading, time
-libc = ctypes.CDLL(None)
-libc.mmap.restype = ctypes.c_void_p
-os.system("ln -s real b; echo END > a; echo END > b")
-file = os.open("b", os.O_RDWR)
-mapping = libc.mmap(None, 4, 3, 1, file, 0)
-os.close(file)
-def shut_down():
-    print("DONE", flush=True)
-    time.sleep(3)
-    open("survived", "w").close()
-    libc.munmap(ctypes.c_void_p(mapping), 4)
-    time.sleep(50)
-threading.Thread(target=shut_down).start()
-libc.pthread_exit(None)'
-expect_ended_after_work
-expect_text err 'layer depth: its file is open for writing'
-
 begin "a writer that the renderer didn't start"
 sh -c 'sleep 3; touch survived' 3>> b &
 wrapup --grace 1s sh -c "$done; sleep 50"

@@ -64,3 +64,34 @@ for option in --report= --layer=normals=; do
   [ "$code" = 2 ] && [ ! -e started ] || die "it wasn't refused before the render"
   expect_text err 'denied'
 done
+
+# Only /proc can tell that these are open, as on NFS, since b can't be read.
+check='test -s "$1"'
+
+begin "an orphan that holds a layer open"
+wrapup --grace 1s sh -c "
+  touch b; chmod 200 b; (setsid sh -c 'sleep 3; touch survived' 3>> b &)
+  $done; sleep 50"
+expect_ended_after_work
+expect_text err 'layer depth: its file is open for writing'
+
+begin "a layer that stays mapped, in a process whose first thread has exited"
+wrapup --grace 1s python3 -c '
+import ctypes, os, threading, time
+libc = ctypes.CDLL(None)
+libc.mmap.restype = ctypes.c_void_p
+os.system("echo END > a; echo END > b")
+file = os.open("b", os.O_RDWR)
+mapping = libc.mmap(None, 4, 3, 1, file, 0)
+os.close(file)
+os.chmod("b", 0o200)
+def shut_down():
+    print("DONE", flush=True)
+    time.sleep(3)
+    open("survived", "w").close()
+    libc.munmap(ctypes.c_void_p(mapping), 4)
+    time.sleep(50)
+threading.Thread(target=shut_down).start()
+libc.pthread_exit(None)'
+expect_ended_after_work
+expect_text err 'layer depth: its file is open for writing'
