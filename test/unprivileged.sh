@@ -43,6 +43,15 @@ time.sleep(50)' "$done"
 expect_ended_after_work
 expect_text err "can't be inspected"
 
+begin "a renderer that forbids inspection, and is killed by someone else while its helper lives"
+wrapup --grace 1s python3 -c '
+import ctypes, os, sys
+os.system("sleep 50 & " + sys.argv[1])
+ctypes.CDLL(None).prctl(4, 0, 0, 0, 0)
+os.kill(os.getpid(), 9)' "$done"
+expect_outcome 1 incomplete
+expect_text err 'died of signal 9'
+
 begin "detached helpers, whose last writes only root may count"
 wrapup --grace 2s sh -c "
   $done
