@@ -104,6 +104,15 @@ fn Renderer.has_failed(self) -> Bool {
   first is some(status) and status.is_dead and status.wait_status != 0
 }
 
+// /proc shows this even for a process that may not be inspected, whose wait status it gives as 0.
+fn Renderer.first_is_dead(self) -> Bool {
+  claim result
+    == (last processes.status(pid) returned some(seen) and Exec.pid returned pid and seen.is_dead)
+
+  first = processes.status(Exec.pid(@child)) catch _ { return false }
+  first?.is_dead == true
+}
+
 // Like `wait`, but leaves the ending to be collected. It returns early if the task is canceled.
 pub fn Renderer.wait_without_collecting(self) { _ = Exec.wait_without_reaping(@child) }
 
@@ -120,9 +129,11 @@ pub fn Renderer.kill(self, known: [ProcessId], patience: Duration) -> Ending {
     (result is :forced)
       == (last are_gone(known) returned true
         and (last Renderer.wait returned some(:exited(0))
-          or last Renderer.wait returned some(:crashed(9))))
+          or (last Renderer.wait returned some(:crashed(9))
+            and Renderer.first_is_dead returned false)))
   }
 
+  claim before Renderer.first_is_dead(_) { Exec.signal never called }
   claim before Exec.signal(_, signal, whole_group) { signal is :kill and whole_group }
   claim before Renderer.wait(_, _) { Exec.signal called }
 
