@@ -148,6 +148,7 @@ pub fn Renderer.kill(self, known: [ProcessId], patience: Duration) -> Ending {
   }
 
   deadline = Clock.monotonic() + patience
+  was_dead = @first_is_dead()
 
   // This fails for one that has gone, or that couldn't be killed either.
   for process in known {
@@ -166,7 +167,7 @@ pub fn Renderer.kill(self, known: [ProcessId], patience: Duration) -> Ending {
   }
 
   // With any other ending, it had failed by itself before the signal came.
-  if ending == :exited(0) or ending == :crashed(unix.SignalKind.kill.number) {
+  if ending == :exited(0) or (ending == :crashed(unix.SignalKind.kill.number) and not was_dead) {
     :forced
   } else {
     ending
