@@ -518,6 +518,20 @@ test "a renderer at work is left alone unless its first process is seen to have 
   })
 }
 
+test "a failed renderer's helpers are killed at once, at any stage of the checks and the grace" {
+  delay = each(0s, 30s, 90s, 130s)
+  on_farm(() => {
+    Exec.register("/bin/sh", Script { steps: [:sleep(1m)] })
+    _ = start_hang()
+    write_layers()
+    expect_left_alone(delay)
+    failed = fake_proc.stat_line(tracker, "Z", wait_status: 256)
+    on_host(() => fake_proc.set_status(renderer_pid, failed))
+    pass_time(2s)
+    expect was_killed()
+  })
+}
+
 test "a killed renderer that can't be examined isn't taken for gone" {
   on_farm(() => {
     wrapup = start_hang()
