@@ -113,8 +113,14 @@ fn Renderer.first_is_dead(self) -> Bool {
   first?.is_dead == true
 }
 
-// Like `wait`, but leaves the ending to be collected. It returns early if the task is canceled.
-pub fn Renderer.wait_without_collecting(self) { _ = Exec.wait_without_reaping(@child) }
+// Returns once it has ended or its first process has failed, or if the task is canceled. It leaves
+// the rest to `wait`.
+pub fn Renderer.wait_for_end_or_failure(self, look_interval: Duration) {
+  while not @has_failed() and not tasks.is_canceled() {
+    answer = tasks.limit_waits(look_interval, () => Exec.wait_without_reaping(@child))
+    if answer is not :timed_out { return }
+  }
+}
 
 pub fn Renderer.survey(self) -> Survey { Survey.of(Exec.pid(@child)) }
 

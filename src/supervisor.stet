@@ -238,8 +238,8 @@ fn Observer.note_activity(edit self, written: Size?) {
   @announce("{why}, so the grace period starts again")
 }
 
-// Returns whether every layer passes. It gives up if the renderer exits, since the checks that
-// count then have to start from scratch.
+// Returns whether every layer passes. It gives up if the renderer exits or fails, since the checks
+// that count then have to start from scratch.
 fn Observer.check(edit self, running: Renderer, plan: Plan, files: Layers) -> Bool {
   claim if result { Observer.check_each returned true }
   claim before Observer.check_each(_, checker, checked) {
@@ -252,7 +252,7 @@ fn Observer.check(edit self, running: Renderer, plan: Plan, files: Layers) -> Bo
 
   all_passed = tasks.cancel_when(
     () => @check_each(plan.checker, files),
-    () => running.wait_without_collecting(),
+    () => running.wait_for_end_or_failure(look_interval),
   )
 
   if all_passed {
