@@ -103,6 +103,11 @@ fn save_report(summary: Report, path: Path, expected: [Layer]) {
 
 // A layer whose path can't be followed mustn't stop the report that says so.
 fn names_a_layer(path: Path, expected: [Layer]) -> Bool {
+  claim result == (io.is_within returned true)
+  claim if not result {
+    every layer in expected { io.is_within(path, layer.path) called }
+  }
+
   expected.any(layer => io.is_within(path, layer.path) catch _ { false })
 }
 
