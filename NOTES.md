@@ -7,7 +7,9 @@
 - **Should a renderer that hangs with a bad, missing or open layer be ended too?** The spec ends one
   only when its work is demonstrably done, so it's left to the farm's own time limit.
 - **Does a layer from an earlier attempt count?** For now it doesn't: a file has to change during
-  this run. So a renderer that skips frames which already exist is reported as incomplete.
+  this run. So a renderer that skips frames which already exist is reported as incomplete. But any
+  change will do, which falls short of rule 5: an old frame passes if it's only touched, if a link
+  is pointed at it, or if an earlier attempt that's still alive finishes writing it.
 - **What about writes that Linux doesn't show?** Rule 3 depends on its counters.
   - Only root may read what a detached helper wrote just before it ended. For any other user, each
     such ending starts the grace period again, so a hung renderer that keeps starting detached
@@ -15,6 +17,15 @@
   - What a helper wrote since the last look (250 ms) is missed if it ends and its parent ignores
     SIGCHLD. Without root, it's also missed for as long as the helper stays a zombie.
   - If /proc is mounted with `hidepid`, a helper that it hides, such as a setuid one, isn't seen.
+  - Bytes that go to a socket by `send`, or through a mapping of a file in memory (tmpfs), aren't
+    counted. So a renderer that uploads its frame after its message can be ended partway, unless
+    `--grace` is longer than the upload.
+- **May these hangs be left to the farm's time limit?** Each falls short of rule 6, to be safe.
+  - A write to a disk counts as at least a page, so a renderer that rewrites a tiny file more than
+    twice a second uses up the default allowance.
+  - A mapped file is matched to a layer by its inode number alone, so one on another disk that
+    happens to have the same number makes the layer look open.
+  - A renderer can't be inspected while it writes to a file whose path is over 4,096 bytes long.
 
 ## Rules that must always hold
 1. A completion message alone never gets my renderer ended. Every layer also has to be written,
@@ -33,13 +44,14 @@
 - A completion message is matched as exact text anywhere in a stream. It isn't needed for a normal
   finish, but without one a hang is never ended.
 - Helpers that outlive the first process count as the renderer. If that process failed, they're
-  killed at once.
+  killed at once, unless it forbade inspection, which hides the failure until they end or are ended.
 - A renderer that's stopped by a signal is treated like any other that hangs. The renderer has a
   process group of its own, so suspending wrapup's group doesn't suspend it.
 - Time doesn't count toward the grace period while the log's reader holds up the renderer's output,
   and a pause of wrapup itself counts for a second at most.
 - Layers are checked one at a time. While the renderer runs, a check that fails or times out is
-  tried again when a file changes, or after a grace period. A final check gets one try.
+  tried again when a file changes, or after a grace period. A final check gets one try. Only the
+  exit code of the check's own shell counts, and whatever it leaves in the background is killed.
 - A layer whose file changes during the final checks, or is open for writing then, fails. A writer
   that the renderer didn't start is only seen on a local disk, and without root only in a file that
   the user owns and can read.
@@ -47,6 +59,6 @@
   is incomplete, and wrapup ends by the signal it got. If wrapup is killed, so is the renderer.
   A log that isn't read delays SIGTERM by 5 s at most, and wrapup gives up on it after 20 s.
 - The report is replaced at the start by one that says incomplete, so an old success can't linger.
-  A wrong command line leaves it as it was. It's never saved over a file that a layer's path leads to.
+  A wrong command line leaves it as it was. It isn't saved to a path that leads to a layer's file.
 - Output that can't be passed on is dropped with one warning, and doesn't affect the outcome.
 - The renderer inherits standard input, unless that's a terminal.

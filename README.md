@@ -21,7 +21,8 @@ isn't a terminal, as most C programs do, add `--terminal`. `--help` lists the re
 3. Every layer passes `--check`.
 4. Then `--grace` passes (2 minutes by default). Any write to a layer's file goes back to step 2.
    The period also starts again if the renderer's processes write more than `--write-allowance`
-   bytes anywhere in it (1 MiB by default, to allow for logging), or can't be inspected.
+   bytes to files or pipes in it (1 MiB by default, to allow for logging), or can't be inspected.
+   An upload over the network usually isn't seen, so make `--grace` longer than one takes.
 
 wrapup then kills the renderer and all that it started, waits for them to go, and checks every layer
 again. It has to start the renderer itself, and not a client for one, such as `docker run` or `ssh`.
@@ -44,9 +45,12 @@ Each proof is about what wrapup saw. Whether it saw everything is in the next se
   passed every layer, the latest look found every layer ready and counted the renderer's writes, and
   the countdown said that the grace period was over. Otherwise it's only ended if its first process
   was seen to have failed, or the wait for it was canceled, as by SIGTERM.
-- The countdown never says so while a layer is seen to be unready or changed. Either one voids the
-  checks, and the next grace period starts in full. So it does after too many bytes were written
-  elsewhere, or a look that couldn't count them. Otherwise it says so exactly when the time is up.
+- wrapup logs nothing between that look and the kill, so its own lines can't put the kill off. Each
+  process from that look is sent SIGSTOP before any is sent SIGKILL.
+- The countdown never says that the period is over while a layer is seen to be unready or changed.
+  Either one voids the checks, and the next grace period starts in full. So it does after too many
+  bytes were written elsewhere, or a look that couldn't count them. Otherwise it says so exactly
+  when the time is up.
 - The countdown has the `--grace` and `--write-allowance` that were given, and gets each look once,
   unaltered. A look counts no more time than the clock shows since the previous look or check.
 - A layer is ready only if it's a regular file, isn't empty, wasn't seen to be open for writing, and
@@ -54,23 +58,26 @@ Each proof is about what wrapup saw. Whether it saw everything is in the next se
   differ if any of those does, or its device, its changed time or its count of inotify's events.
 
 **The outcome**
-- An ending is forced only if the renderer was sent SIGKILL, its first process died of that signal
-  or exited with 0, and each process from the latest look was then seen to be gone. One that can't
-  be examined isn't gone.
+- An ending is forced only if the renderer was sent SIGKILL, its first process either exited with 0
+  or died of that signal and wasn't seen dead beforehand, and each process from the latest look was
+  then seen to be gone. One that can't be examined isn't gone.
 - The deciding checks run after the ending, on the layers that were given. A layer passes only if
   its check passed, and it was ready and the same before the first check and after the last. If all
   of them meet that, all pass.
 - The outcome is a success exactly when the renderer exited with 0 or its ending was forced, and
   every layer passes.
 - The exit code is 0 for a success and 1 for an incomplete render, unless it's 2 because nothing was
-  started or 3 because saving the report failed. With 0 or 1, the last thing saved to `--report` is
-  JSON that has that outcome and says which layers passed. One that says incomplete is saved before
-  the renderer starts. Ending by a signal that wrapup received, in place of a code, is only tested.
+  started or 3 because the report couldn't be saved. With 0 or 1, the last thing saved to
+  `--report` is JSON that has that outcome and says which layers passed. One that says incomplete is
+  saved before the renderer starts. Ending by a signal that wrapup received, in place of a code, is
+  only tested.
+- Before each save, the report's path is compared with every layer's, and nothing is saved if it's
+  found to lead to one. A layer whose path can't be followed doesn't stop the save.
 
 ## What's only tested
 - Gathering the evidence: finding the message, reading /proc to find the renderer's processes, their
-  open files and their write counters, adding those up, and counting inotify's events. NOTES.md
-  lists the writes that Linux doesn't show.
+  open files and their write counters, adding those up, following a layer's link, and counting
+  inotify's events. NOTES.md lists the writes that Linux doesn't show.
 - That a renderer which is done does get ended in the end.
 - Reading the command line, and running the renderer and the check with the right arguments.
 - Relaying output, the log, the report's wording and field names, and signals.
