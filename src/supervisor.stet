@@ -110,6 +110,7 @@ fn watch(running: Renderer, plan: Plan, files: Layers) -> Ending {
   }
 
   // That look mustn't go stale, and a line for the log can wait for any length of time.
+  claim before Log.line(_) { Observer.look.calls.size == Countdown.observe.calls.size }
   claim before Renderer.kill(_, _, _) {
     after Countdown.observe returned :end_renderer { Log.line never called }
   }
