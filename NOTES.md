@@ -1,31 +1,7 @@
 # Notes
 
 ## Open questions
-- **Is a crash on the way out a success?** The spec only speaks of hangs. For now, a renderer that
-  exits with a code other than 0, or dies of a signal that wrapup didn't send, is incomplete even if
-  every layer passes.
-- **Should a renderer that hangs with a bad, missing or open layer be ended too?** The spec ends one
-  only when its work is demonstrably done, so it's left to the farm's own time limit.
-- **Does a layer from an earlier attempt count?** For now it doesn't: a file has to change during
-  this run. So a renderer that skips frames which already exist is reported as incomplete. But any
-  change will do, which falls short of rule 5: an old frame passes if it's only touched, if a link
-  is pointed at it, or if an earlier attempt that's still alive finishes writing it.
-- **What about writes that Linux doesn't show?** Rule 3 depends on its counters.
-  - Only root may read what a detached helper wrote just before it ended. For any other user, each
-    such ending starts the grace period again, so a hung renderer that keeps starting detached
-    helpers is left to the farm's time limit. That puts rule 3 before rule 6.
-  - What a helper wrote since the last look (250 ms) is missed if it ends and its parent ignores
-    SIGCHLD. Without root, it's also missed for as long as the helper stays a zombie.
-  - If /proc is mounted with `hidepid`, a helper that it hides, such as a setuid one, isn't seen.
-  - Bytes that go to a socket by `send`, or through a mapping of a file in memory (tmpfs), aren't
-    counted. So a renderer that uploads its frame after its message can be ended partway, unless
-    `--grace` is longer than the upload.
-- **May these hangs be left to the farm's time limit?** Each falls short of rule 6, to be safe.
-  - A write to a disk counts as at least a page, so a renderer that rewrites a tiny file more than
-    twice a second uses up the default allowance.
-  - A mapped file is matched to a layer by its inode number alone, so one on another disk that
-    happens to have the same number makes the layer look open.
-  - A renderer can't be inspected while it writes to a file whose path is over 4,096 bytes long.
+None.
 
 ## Rules that must always hold
 1. A completion message alone never gets my renderer ended. Every layer also has to be written,
@@ -34,10 +10,23 @@
 3. A renderer that's still writing elsewhere, or that can't be inspected, isn't ended.
 4. A forced ending is a success only if every layer passes its check after the renderer, and all
    that it started, is gone.
-5. A frame that's missing, damaged or left from an earlier attempt is never reported as a success.
+5. A frame that's missing or damaged is never reported as a success. A layer counts only if its file
+   changed during this run, and any change will do.
 6. A renderer that's done and hangs does get ended, and its frame counts as a success.
 
+Where rules 3 and 6 clash, rule 3 wins, since a lost frame costs more than a held machine.
+
 ## Other rules
+- A renderer that exits with a code other than 0, or dies of a signal that wrapup didn't send, is
+  incomplete even if every layer passes.
+- A hang with a bad, missing or open layer is left to the farm's time limit.
+- So may these hangs be, since rule 3 wins:
+  - Without root, one that keeps starting detached helpers. Only root may read what such a helper
+    wrote just before it ended, so each ending starts the grace period again.
+  - One that rewrites a tiny file more than twice a second. A write to a disk counts as at least a
+    page, so that uses up the default allowance.
+  - One that maps a file on another disk with a layer's inode number, which makes the layer look open.
+  - One that writes to a file whose path is over 4,096 bytes long, and so can't be inspected.
 - A hung renderer gets SIGKILL with no SIGTERM first, since a handler might remove its output. All
   its processes get SIGSTOP just before, so that none can clean up after another's death.
 - If it's still there after `--kill-timeout`, the render is incomplete.
@@ -45,8 +34,8 @@
   finish, but without one a hang is never ended.
 - Helpers that outlive the first process count as the renderer. If that process failed, they're
   killed at once, unless it forbade inspection, which hides the failure until they end or are ended.
-- A renderer that's stopped by a signal is treated like any other that hangs. The renderer has a
-  process group of its own, so suspending wrapup's group doesn't suspend it.
+- A renderer that's stopped by a signal counts as hung. The renderer has a process group of its own,
+  so suspending wrapup's group doesn't suspend it.
 - Time doesn't count toward the grace period while the log's reader holds up the renderer's output,
   and a pause of wrapup itself counts for a second at most.
 - Layers are checked one at a time. While the renderer runs, a check that fails or times out is

@@ -11,21 +11,27 @@ Build it with `stet release -o out/wrapup`. This example's renderer writes a lay
 
 Give `--layer NAME=FILE` once for each layer; several may share a file. `--check` is a shell line
 that gets the file in `$1` and the name in `$2`, and exits with 0 if that layer is good. It should
-read all the pixels, and mustn't change the file. If the renderer holds back its output when that
-isn't a terminal, as most C programs do, add `--terminal`. `--help` lists the rest.
+read all the pixels, and mustn't change the file. Don't let it put its work in the background: only
+the exit code of its own shell counts, so a bad layer would pass. If the renderer holds back its
+output when that isn't a terminal, as most C programs do, add `--terminal`. `--help` lists the rest.
 
 ## When a renderer is ended
 1. It has printed a `--done` text, on either stream.
-2. Every layer's file has been written during this run, isn't empty, and isn't open or mapped for
-   writing.
+2. Every layer's file has changed during this run, isn't empty, and isn't open or mapped for writing.
 3. Every layer passes `--check`.
 4. Then `--grace` passes (2 minutes by default). Any write to a layer's file goes back to step 2.
    The period also starts again if the renderer's processes write more than `--write-allowance`
    bytes to files or pipes in it (1 MiB by default, to allow for logging), or can't be inspected.
+   Raise the allowance for a renderer with a fast heartbeat file, or it's never ended. Some
+   [writes that Linux doesn't show](#writes-that-linux-doesnt-show) can't restart the period.
    An upload over the network usually isn't seen, so make `--grace` longer than one takes.
 
 wrapup then kills the renderer and all that it started, waits for them to go, and checks every layer
 again. It has to start the renderer itself, and not a client for one, such as `docker run` or `ssh`.
+
+Any change to a layer's file will do for step 2, and for the final checks. So an old frame passes if
+it's touched, linked to, or finished by an earlier attempt. If your farm minds that, remove old
+layers first.
 
 | Outcome | Meaning | Exit code |
 |-|-|-|
@@ -36,6 +42,12 @@ again. It has to start the renderer itself, and not a client for one, such as `d
 The outcome is logged on standard error, and `--report` saves it as JSON with each layer's result.
 Exit code 2 means that the setup was wrong and nothing was started, and 3 that the final report
 couldn't be saved.
+
+### Writes that Linux doesn't show
+- What a helper wrote since the last look (250 ms), if it ends and its parent ignores SIGCHLD.
+  Without root, that's also missed for as long as the helper stays a zombie.
+- Those of a helper that /proc hides, such as a setuid one when it's mounted with `hidepid`.
+- Those through a mapping of a file in memory (tmpfs).
 
 ## What's proved
 Each proof is about what wrapup saw. Whether it saw everything is in the next section.
@@ -77,7 +89,7 @@ Each proof is about what wrapup saw. Whether it saw everything is in the next se
 ## What's only tested
 - Gathering the evidence: finding the message, reading /proc to find the renderer's processes, their
   open files and their write counters, adding those up, following a layer's link, and counting
-  inotify's events. NOTES.md lists the writes that Linux doesn't show.
+  inotify's events.
 - That a renderer which is done does get ended in the end.
 - Reading the command line, and running the renderer and the check with the right arguments.
 - Relaying output, the log, the report's wording and field names, and signals.

@@ -18,6 +18,18 @@ wrapup sh -c 'echo END > a; chmod 600 b'
 expect_outcome 1 incomplete
 expect_text err "layer depth: its file hasn't been written"
 
+begin "a layer from an earlier attempt, which is opened for writing but not changed"
+echo END > b
+wrapup sh -c 'echo END > a; : >> b; echo DONE'
+expect_outcome 1 incomplete
+expect_text err "layer depth: its file hasn't been written"
+
+begin "a layer from an earlier attempt, which is touched"
+echo END > b
+touch -d yesterday b
+wrapup sh -c 'echo END > a; touch b'
+expect_outcome 0 finished
+
 begin "a layer that a stranger still has open for writing"
 exec 3>> b
 sleep 50 &
@@ -49,6 +61,11 @@ begin "a crash"
 wrapup sh -c 'echo END > a; echo END > b; kill -KILL $$'
 expect_outcome 1 incomplete
 expect_text err 'died of signal 9'
+
+begin "a crash on the way out, after the message"
+wrapup sh -c "ulimit -c 0; $done; kill -SEGV \$\$"
+expect_outcome 1 incomplete
+expect_text err 'died of signal 11'
 
 begin "a renderer that doesn't exist"
 wrapup ./nothing
