@@ -24,6 +24,10 @@ wrapup() {
     > out 2> err || code=$?
 }
 
+# Runs wrapup on one of network.py's scenes.
+network=$(cd "$(dirname "$0")" && pwd)/network.py
+play() { wrapup --grace 2s --write-allowance 65536 python3 "$network" "$@"; }
+
 expect_text() { grep -qF -- "$2" "$1" || die "expected '$2' in $1"; }
 
 expect_outcome() {

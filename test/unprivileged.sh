@@ -60,6 +60,10 @@ wrapup --grace 2s sh -c "
 expect_ended_after_work
 expect_text err "a helper's writes can't be counted"
 
+begin "an upload"
+play small_buffer
+expect_ended_after_work
+
 begin "a layer that can't be read"
 wrapup sh -c "$done; chmod 0 b"
 expect_outcome 1 incomplete
