@@ -2,10 +2,12 @@
 import exec { Script, ScriptStep }
 import file_details
 import io
+import sim
 import system
 import tasks
 import unix
 import ./fake_proc
+import ./fake_tcp { Socket }
 import server/scenarios {
   HostProcess, main_host, read_file, run_command, start_command, write_file,
 }
@@ -437,6 +439,92 @@ test "a renderer may write exactly its allowance, and one byte more restarts the
       pass_time(10s)
       expect was_killed()
     }
+  })
+}
+
+fn show_sockets(sockets: [Socket]) {
+  on_host(() => {
+    for pid in [renderer_pid, 201, 202] { fake_tcp.set_tables(pid, sockets) }
+  })
+
+  Exec.register("ss", fake_tcp.ss(sockets))
+}
+
+// The first process, its child, an orphan and a stranger each hold one of these. The child has also
+// inherited its parent's.
+const sockets_at_start: List<Socket> = [
+  Socket { inode: 70, delivered: 5000 },
+  Socket { inode: 71, is_ipv6: true },
+  Socket { inode: 72, queued: 9000 },
+  Socket { inode: 73 },
+]
+
+const strangers_socket = 3
+
+// Returns as the grace period begins. The allowance is 5 bytes, so that a few steps exceed it.
+fn start_hang_with_sockets() -> HostProcess {
+  on_host(() => {
+    for (pid, parent) in [(renderer_pid, tracker), (201, renderer_pid), (202, tracker), (300, 1)] {
+      fake_proc.add_process(pid, parent)
+    }
+
+    for (pid, inode) in [(renderer_pid, 70), (201, 70), (201, 71), (202, 72), (300, 73)] {
+      fake_tcp.hold(pid, inode)
+    }
+  })
+
+  show_sockets(sockets_at_start)
+  wrapup = start_hang(options: "--write-allowance 5")
+  write_layers()
+  while not wrapup.stderr().contains("begins") { pass_time(100ms) }
+  wrapup
+}
+
+type Which = Int where 0 <= it <= strangers_socket
+type Amount = Int where 1 <= it <= 6
+
+type Traffic =
+  | delivers(Which, Amount)
+  | queues(Which, Amount)
+  | receives(Which, Amount)
+  | writes_a_file(Amount)
+
+type Seconds = List<Traffic> where it.size <= 12
+
+test "whatever the traffic, the kill comes a grace period after the allowance was last exceeded" (
+  seconds: Seconds,
+) {
+  sim.set_max_delay(0ms)  // The expected time is exact, apart from the wait for a look.
+  on_farm(() => {
+    _ = start_hang_with_sockets()
+    var sockets = sockets_at_start, written = 0, spent = 0, quiet_since = Clock.monotonic()
+    for traffic in seconds {
+      match traffic {
+        :delivers(which, bytes) => {
+          sockets[which].delivered += bytes
+          if which != strangers_socket { spent += bytes }
+        }
+        :queues(which, bytes) => sockets[which].queued += bytes
+        :receives(which, bytes) => sockets[which].received += bytes
+        :writes_a_file(bytes) => {
+          written += bytes
+          spent += bytes
+        }
+      }
+
+      if spent > 5 {
+        spent = 0
+        quiet_since = Clock.monotonic()
+      }
+
+      show_sockets(sockets)
+      on_host(() => fake_proc.set_written(renderer_pid, written, written))
+      expect_left_alone(1s)
+    }
+
+    expect_left_alone(quiet_since + 19.8s - Clock.monotonic())
+    pass_time(1s)
+    expect was_killed()
   })
 }
 
