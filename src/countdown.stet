@@ -7,7 +7,7 @@ import ./layers { State }
 // What was seen since the previous look.
 pub data Look {
   layers: List<State>,
-  // The bytes that the renderer wrote anywhere, or none if they can't all be counted.
+  // The bytes that the renderer wrote or sent anywhere, or none if they can't all be counted.
   written: Size?,
   elapsed: Elapsed,
 }

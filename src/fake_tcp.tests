@@ -1,21 +1,29 @@
 // Shows TCP connections in a simulated /proc, and through a simulated ss.
-import exec { Script }
-import file_details
 import io
-import system
+import net
+import ./fake_proc
 
 pub data Socket {
-  inode: Int,
+  port: Int,
   is_ipv6: Bool = false,
   queued: Int = 0,
   delivered: Int = 0,
   received: Int = 0,
 }
 
-// Gives a process the socket, under a descriptor whose number is the inode.
-pub fn hold(pid: Int, inode: Int) {
-  io.save("/proc/{pid}/fdinfo/{inode}", "flags:\t02000002\n")
-  file_details.make_symlink(system.any_path("socket:[{inode}]"), "/proc/{pid}/fd/{inode}")
+// Gives a process the socket that has this port, under a descriptor with the same number. A Unix
+// socket's file stands in for it.
+pub fn hold(pid: Int, port: Int) {
+  if not io.exists("/here/socket{port}") {
+    _listener = net.listen_at("/here/listener")
+    io.rename("/here/listener", "/here/socket{port}")
+  }
+
+  fake_proc.open_file(pid, port, "socket{port}", true)
+}
+
+fn Socket.inode(self) -> Int {
+  io.stat("/here/socket{@port}")?.inode else panic("it was held")
 }
 
 // Lists the sockets in the network that this process sees. With none on IPv6, it has no such table.
@@ -30,22 +38,22 @@ fn table_of(sockets: [Socket]) -> Text {
   var text = "  sl  local_address rem_address   st tx_queue rx_queue tr tm->when retrnsmt   uid\n"
   for at, socket in sockets {
     host = if socket.is_ipv6 { "00000000000000000000000001000000" } else { "0100007F" }
-    text.add("   {at}: {host}:{socket.inode.hex(4)} {host}:01BB 01 ")
+    text.add("   {at}: {host}:{socket.port.hex(4)} {host}:01BB 01 ")
     text.add("{socket.queued.hex(8)}:{socket.received.hex(8)} 00:00000000 00000000  1000        0 ")
-    text.add("{socket.inode} 2 000000005c0b89a4 20 0 0 12 8     \n")
+    text.add("{socket.inode()} 2 000000005c0b89a4 20 0 0 12 8     \n")
   }
 
   text
 }
 
-pub fn ss(sockets: [Socket]) -> Script {
+pub fn ss_output(sockets: [Socket]) -> Text {
   var text = "State Recv-Q Send-Q  Local Address:Port  Peer Address:Port Process\n"
   for socket in sockets {
-    text.add("ESTAB {socket.received} {socket.queued} 127.0.0.1:{socket.inode} 127.0.0.1:443 ")
-    text.add("uid:1000 ino:{socket.inode} sk:1 cgroup:/ <->\n")
+    text.add("ESTAB {socket.received} {socket.queued} 127.0.0.1:{socket.port} 127.0.0.1:443 ")
+    text.add("uid:1000 ino:{socket.inode()} sk:1 cgroup:/ <->\n")
     text.add("\t ts sack cubic rto:208 bytes_acked:{socket.delivered + 1} ")
     text.add("bytes_received:{socket.received} segs_out:764   \n")
   }
 
-  Script { steps: [:stdout(text)] }
+  text
 }

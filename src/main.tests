@@ -447,16 +447,17 @@ fn show_sockets(sockets: [Socket]) {
     for pid in [renderer_pid, 201, 202] { fake_tcp.set_tables(pid, sockets) }
   })
 
-  Exec.register("ss", fake_tcp.ss(sockets))
+  listing = main_host().run_function(() => fake_tcp.ss_output(sockets))
+  Exec.register("ss", Script { steps: [:stdout(listing)] })
 }
 
 // The first process, its child, an orphan and a stranger each hold one of these. The child has also
 // inherited its parent's.
 const sockets_at_start: List<Socket> = [
-  Socket { inode: 70, delivered: 5000 },
-  Socket { inode: 71, is_ipv6: true },
-  Socket { inode: 72, queued: 9000 },
-  Socket { inode: 73 },
+  Socket { port: 70, delivered: 5000 },
+  Socket { port: 71, is_ipv6: true },
+  Socket { port: 72, queued: 9000 },
+  Socket { port: 73 },
 ]
 
 const strangers_socket = 3
@@ -468,8 +469,8 @@ fn start_hang_with_sockets() -> HostProcess {
       fake_proc.add_process(pid, parent)
     }
 
-    for (pid, inode) in [(renderer_pid, 70), (201, 70), (201, 71), (202, 72), (300, 73)] {
-      fake_tcp.hold(pid, inode)
+    for (pid, port) in [(renderer_pid, 70), (201, 70), (201, 71), (202, 72), (300, 73)] {
+      fake_tcp.hold(pid, port)
     }
   })
 

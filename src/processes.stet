@@ -19,6 +19,7 @@ pub fn OpenFiles.has(self, device: Int, inode: Int) -> Bool {
 // A renderer's processes at one moment.
 pub type Survey {
   pub readonly open_files: OpenFiles = OpenFiles {},
+  pub readonly sockets: Set<Int> = Set(),  // the inodes of those that they hold, of any kind
   living: List<ProcessId> = [],
   // These include the zombies' and the tracker's, which hold what finished helpers wrote.
   counters: Map<ProcessId, Counters> = Map(),
@@ -126,7 +127,7 @@ fn Survey.add(edit self, process: ProcessId) {
   thread = running_thread(process.pid) else return
   for descriptor in numbers_in("/proc/{thread}/fd") {
     // It was closed.
-    @open_files.add(thread, descriptor) catch io.Error { reason: :missing, .. } {}
+    @add_descriptor(thread, descriptor) catch io.Error { reason: :missing, .. } {}
   }
 
   mapped = parsed("/proc/{thread}/maps", proc_files.parse_writable_mappings)
@@ -148,11 +149,12 @@ fn running_thread(pid: Int) -> Int? {
   none
 }
 
-fn OpenFiles.add(edit self, thread: Int, descriptor: Int) {
+fn Survey.add_descriptor(edit self, thread: Int, descriptor: Int) {
   if not parsed("/proc/{thread}/fdinfo/{descriptor}", proc_files.parse_is_writable) { return }
   link: Path = "/proc/{thread}/fd/{descriptor}"
   file = file_details.metadata(link.any_links(), true) else return
-  @by_descriptor.add((file.device, file.inode))
+  @open_files.by_descriptor.add((file.device, file.inode))
+  if file.kind is :socket { @sockets.add(file.inode) }
 }
 
 fn numbers_in(folder: Path) -> List<Int> { io.list_names(folder).filter_map(name => name.to_int()) }

@@ -10,6 +10,7 @@ import ./processes { Survey }
 import ./relay { Output, Progress }
 import ./renderer { Interrupted, Launch, NotStarted, Renderer }
 import ./report { say }
+import ./uploads { Uploads }
 import ./verdict { Ending }
 import ./write_events { WriteEvents }
 
@@ -166,6 +167,7 @@ type Observer {
   previous_look: MonotonicTime,
   events: WriteEvents,
   survey: Survey = Survey.empty(),  // the latest one that succeeded
+  uploads: Uploads = Uploads.new(),
   is_blind: Bool = false,
   latest_news: Text = "",
 }
@@ -212,9 +214,12 @@ fn counted_time(gap: Duration, is_backed_up: Bool) -> Duration {
   if is_backed_up { 0s } else { min(gap, longest_counted_gap) }
 }
 
-// Returns the bytes written since the previous survey, or none if that isn't known.
+// Returns the bytes written or sent since the previous survey, or none if that isn't known.
 fn Observer.survey_again(edit self, running: Renderer) -> Size? {
-  survey = running.survey() catch e {
+  (survey, sent) = {
+    found = running.survey()
+    (found, @uploads.count(found))
+  } catch e {
     if not @is_blind {
       say("the renderer can't be inspected, and won't be ended until it can: {e}")
     }
@@ -225,7 +230,7 @@ fn Observer.survey_again(edit self, running: Renderer) -> Size? {
 
   @is_blind = false
   earlier = replace(edit @survey, survey)
-  @survey.written_since(earlier)
+  Size.of((try @survey.written_since(earlier)) + try sent)
 }
 
 fn Observer.note_activity(edit self, written: Size?) {
