@@ -26,6 +26,12 @@ fn Socket.inode(self) -> Int {
   io.stat("/here/socket{@port}")?.inode else panic("it was held")
 }
 
+// Moves a process to a network namespace of its own.
+pub fn isolate(pid: Int) {
+  io.make_folders("/proc/{pid}/ns")
+  io.save("/proc/{pid}/ns/net", "")
+}
+
 // Lists the sockets in the network that this process sees. With none on IPv6, it has no such table.
 pub fn set_tables(pid: Int, sockets: [Socket]) {
   io.make_folders("/proc/{pid}/net")

@@ -442,11 +442,16 @@ test "a renderer may write exactly its allowance, and one byte more restarts the
   })
 }
 
-fn show_sockets(sockets: [Socket]) {
-  on_host(() => {
-    for pid in [renderer_pid, 201, 202] { fake_tcp.set_tables(pid, sockets) }
-  })
+const family = [renderer_pid, 201, 202]
 
+fn show_tables(sockets: [Socket]) {
+  on_host(() => {
+    for pid in family { fake_tcp.set_tables(pid, sockets) }
+  })
+}
+
+fn show_sockets(sockets: [Socket]) {
+  show_tables(sockets)
   listing = main_host().run_function(() => fake_tcp.ss_output(sockets))
   Exec.register("ss", Script { steps: [:stdout(listing)] })
 }
@@ -526,6 +531,73 @@ test "whatever the traffic, the kill comes a grace period after the allowance wa
     expect_left_alone(quiet_since + 19.8s - Clock.monotonic())
     pass_time(1s)
     expect was_killed()
+  })
+}
+
+test "if ss is missing, fails or hangs, a queue that moves is an upload and a stuck one isn't" {
+  (script, why) = each(
+    (Script { runnable: false }, "ss can't be started"),
+    (Script { code: 1 }, "ss failed"),
+    (Script { steps: [:sleep(1h)] }, "ss didn't finish"),
+  )
+
+  on_farm(() => {
+    wrapup = start_hang_with_sockets()
+    for program in ["ss", "/usr/sbin/ss"] { Exec.register(program, script) }
+    for queued in reverse 8990..9000 {
+      show_tables([Socket { port: 72, queued }])
+      expect_left_alone(15s)
+    }
+
+    // A look that waits for ss to time out only counts for a second.
+    pass_time(if script.steps.is_empty() { 7s } else { 4m })
+    expect was_killed()
+    expect wrapup.stderr().count("uploads are only estimated, and may be missed: {why}\n") == 1
+  })
+}
+
+test "ss is also looked for outside the PATH" {
+  on_farm(() => {
+    _ = start_hang_with_sockets()
+    pass_time(15s)
+    listing =
+      main_host().run_function(() => fake_tcp.ss_output([Socket { port: 72, delivered: 6 }]))
+    Exec.register("/usr/sbin/ss", Script { steps: [:stdout(listing)] })
+    Exec.register("ss", Script { runnable: false })
+    expect_kill_after_grace()
+  })
+}
+
+test "an upload from another network namespace, which ss doesn't list, is seen by its queue" {
+  on_farm(() => {
+    _ = start_hang_with_sockets()
+    on_host(() => fake_tcp.isolate(202))
+    show_sockets(sockets_at_start[..2])
+    pass_time(15s)
+    on_host(() => fake_tcp.set_tables(202, [Socket { port: 72, queued: 8999 }]))
+    expect_kill_after_grace()
+  })
+}
+
+test "an idle connection that a listing skips isn't counted afresh when it's back" {
+  is_in_tables = each(false, true)
+  on_farm(() => {
+    _ = start_hang_with_sockets()
+    pass_time(10s)
+    if is_in_tables { Exec.register("ss", Script {}) } else { show_sockets([]) }
+    pass_time(2s)
+    show_sockets(sockets_at_start)
+    pass_time(10s)
+    expect was_killed()
+  })
+}
+
+test "a renderer whose connections can't be listed is left alone" {
+  on_farm(() => {
+    wrapup = start_hang_with_sockets()
+    main_host().edit_disk(disk => { disk.denied = family.map(pid => "/proc/{pid}/net/tcp6") })
+    expect_left_alone()
+    expect wrapup.stderr().count("can't be inspected") == 1
   })
 }
 

@@ -63,6 +63,30 @@ pub fn parse_writable_mappings(text: [u8]) -> List<Int>? {
   inodes
 }
 
+// A line of /proc/PID/net/tcp or tcp6. `queued` is the bytes that the other end hasn't yet taken.
+pub data TcpEntry { inode: Int, queued: Size }
+
+// Leaves out sockets that are listening or still connecting, whose queues don't hold data.
+pub fn parse_tcp_table(text: [u8]) -> List<TcpEntry>? {
+  var entries = List<TcpEntry>()
+  (_heading, some(lines)) = text.cut('\n') else return none
+  for line in lines.split('\n') {
+    if line.is_empty() { continue }
+    [_, _, _, state, queues, _, _, _, _, inode, ..] = line.words().list() else return none
+    if state == listening.bytes or state == connecting.bytes { continue }
+    (queued, _) = queues.cut(':')
+    entries.push(TcpEntry {
+      inode: try inode.to_int(),
+      queued: try Size.of(try queued.parse_digits(16)),
+    })
+  }
+
+  entries
+}
+
+const listening = "0A"
+const connecting = "02"
+
 fn number_after(label: Str, text: [u8], radix: Int) -> Int? {
   require radix is 8 | 10
 

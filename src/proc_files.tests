@@ -43,7 +43,21 @@ test "only a shared, writable mapping can change a file" {
   expect parse_writable_mappings(maps) == [13]
 }
 
+test "a TCP table gives each connection's send queue" {
+  listing = [
+    "  sl  local_address rem_address   st tx_queue rx_queue tr tm->when retrnsmt   uid  timeout inode",
+    "   0: 00000000:07E8 00000000:0000 0A 00000080:00000000 00:00000000 00000000     0        0 17 1",
+    "   1: 0100007F:E830 0100007F:8CC1 01 00022BAB:00000007 04:00000013 00000000  1000        0 3958 2",
+    "   2: 0100007F:E831 0100007F:8CC1 02 00000001:00000000 01:00000064 00000000  1000        0 3959 2",
+    "",
+  ].join("\n")
+
+  expect parse_tcp_table(listing) == [TcpEntry { inode: 3958, queued: 142251 }]
+}
+
+expect parse_tcp_table("sl\n0: nonsense\n") is none
+
 test "no text makes a parser panic" (text: List<u8>) {
-  _ = (parse_status(text), parse_counters(text))
+  _ = (parse_status(text), parse_counters(text), parse_tcp_table(text))
   _ = (parse_is_writable(text), parse_writable_mappings(text))
 }

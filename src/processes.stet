@@ -1,7 +1,7 @@
 // Finds out from /proc which processes make up the renderer, and what they're writing.
 import file_details
 import io
-import ./proc_files { Counters, Status }
+import ./proc_files { Counters, Status, TcpEntry }
 
 // Process ids are reused, but not with the same start time.
 pub data ProcessId { pid: Int, start_time: Int }
@@ -20,6 +20,8 @@ pub fn OpenFiles.has(self, device: Int, inode: Int) -> Bool {
 pub type Survey {
   pub readonly open_files: OpenFiles = OpenFiles {},
   pub readonly sockets: Set<Int> = Set(),  // the inodes of those that they hold, of any kind
+  // One thread in each of their network namespaces. A kernel that has none has just one network.
+  networks: Map<Int?, Int> = Map(),
   living: List<ProcessId> = [],
   // These include the zombies' and the tracker's, which hold what finished helpers wrote.
   counters: Map<ProcessId, Counters> = Map(),
@@ -65,6 +67,25 @@ pub fn Survey.written_since(self, earlier: Survey) -> Size? {
   }
 
   Size.of(total)
+}
+
+// Reads every program's TCP connections, in the networks that these processes are in.
+pub fn Survey.read_tcp_tables(self) -> List<TcpEntry> {
+  var entries = List<TcpEntry>()
+  for _, thread in @networks {
+    for name in ["tcp", "tcp6"] {
+      path: Path = "/proc/{thread}/net/{name}"
+
+      // It's missing if the machine has no IPv6, or the thread has just exited.
+      found = parsed(path, proc_files.parse_tcp_table) catch io.Error { reason: :missing, .. } {
+        continue
+      }
+
+      entries.append(found)
+    }
+  }
+
+  entries
 }
 
 // Returns none if there's no such process or thread.
@@ -132,6 +153,10 @@ fn Survey.add(edit self, process: ProcessId) {
 
   mapped = parsed("/proc/{thread}/maps", proc_files.parse_writable_mappings)
   @open_files.by_mapping.extend(mapped)
+
+  namespace: Path = "/proc/{thread}/ns/net"
+  network = file_details.metadata(namespace.any_links(), true)?.inode
+  if not @networks.has(network) { @networks[network] = thread }
 
   // This comes last, so that it fails if the thread went away while the rest was being read.
   @counters[process] = counters_of(thread)

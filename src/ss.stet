@@ -6,10 +6,6 @@ import tasks
 
 pub data Unavailable { why: Text }
 
-pub Unavailable is Shown {
-  fn text(self) -> LogLine { "{@why}" }
-}
-
 const time_limit = 10s
 const piece_bytes = 65536
 

@@ -154,7 +154,7 @@ fn watch(running: Renderer, plan: Plan, files: Layers) -> Ending {
     if running.wait(look_interval) is some(ending) { return ending }
     look = observer.look(running, files)
     match countdown.observe(look) {
-      :wait => {}
+      :wait => observer.note_estimates()
       :restart_grace => observer.note_activity(look.written)
       :check_layers => countdown.record_check(observer.check(running, plan, files))
       :end_renderer => return running.kill(observer.survey.processes(), plan.kill_timeout)
@@ -169,6 +169,7 @@ type Observer {
   survey: Survey = Survey.empty(),  // the latest one that succeeded
   uploads: Uploads = Uploads.new(),
   is_blind: Bool = false,
+  has_noted_estimates: Bool = false,
   latest_news: Text = "",
 }
 
@@ -231,6 +232,15 @@ fn Observer.survey_again(edit self, running: Renderer) -> Size? {
   @is_blind = false
   earlier = replace(edit @survey, survey)
   Size.of((try @survey.written_since(earlier)) + try sent)
+}
+
+fn Observer.note_estimates(edit self) {
+  problem = @uploads.ss_problem else return
+  if not @has_noted_estimates {
+    say("uploads are only estimated, and may be missed: {problem.why}")
+  }
+
+  @has_noted_estimates = true
 }
 
 fn Observer.note_activity(edit self, written: Size?) {
