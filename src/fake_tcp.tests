@@ -6,6 +6,7 @@ import ./fake_proc
 pub data Socket {
   port: Int,
   is_ipv6: Bool = false,
+  is_closed: Bool = false,
   queued: Int = 0,
   delivered: Int = 0,
   received: Int = 0,
@@ -23,6 +24,7 @@ pub fn hold(pid: Int, port: Int) {
 }
 
 fn Socket.inode(self) -> Int {
+  if @is_closed { return 0 }
   io.stat("/here/socket{@port}")?.inode else panic("it was held")
 }
 

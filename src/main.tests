@@ -579,6 +579,32 @@ test "an upload from another network namespace, which ss doesn't list, is seen b
   })
 }
 
+test "a connection that the renderer has closed counts while it drains, and a stranger's doesn't" {
+  on_farm(() => {
+    _ = start_hang_with_sockets()
+    on_host(() => {
+      for (pid, port) in [(renderer_pid, 70), (201, 70), (201, 71), (202, 72)] {
+        fake_proc.close_file(pid, port)
+      }
+    })
+
+    for queued in [8994, 8988, 8982] {
+      show_sockets([
+        Socket { port: 72, is_closed: true, queued },
+        Socket { port: 73, is_closed: true, queued },
+      ])
+      expect_left_alone(15s)
+    }
+
+    show_sockets([
+      Socket { port: 72, is_closed: true, queued: 8977 },
+      Socket { port: 73, is_closed: true },
+    ])
+    pass_time(7s)
+    expect was_killed()
+  })
+}
+
 test "an idle connection that a listing skips isn't counted afresh when it's back" {
   is_in_tables = each(false, true)
   on_farm(() => {

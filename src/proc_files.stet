@@ -64,7 +64,8 @@ pub fn parse_writable_mappings(text: [u8]) -> List<Int>? {
 }
 
 // A line of /proc/PID/net/tcp or tcp6. `queued` is the bytes that the other end hasn't yet taken.
-pub data TcpEntry { inode: Int, queued: Size }
+// `ends` has both addresses, and `inode` is 0 once the socket has been closed.
+pub data TcpEntry { inode: Int, ends: List<u8>, queued: Size }
 
 // Leaves out sockets that are listening or still connecting, whose queues don't hold data.
 pub fn parse_tcp_table(text: [u8]) -> List<TcpEntry>? {
@@ -72,11 +73,12 @@ pub fn parse_tcp_table(text: [u8]) -> List<TcpEntry>? {
   (_heading, some(lines)) = text.cut('\n') else return none
   for line in lines.split('\n') {
     if line.is_empty() { continue }
-    [_, _, _, state, queues, _, _, _, _, inode, ..] = line.words().list() else return none
+    [_, local, remote, state, queues, _, _, _, _, inode, ..] = line.words().list() else return none
     if state == listening.bytes or state == connecting.bytes { continue }
     (queued, _) = queues.cut(':')
     entries.push(TcpEntry {
       inode: try inode.to_int(),
+      ends: concat([local, remote]),
       queued: try Size.of(try queued.parse_digits(16)),
     })
   }

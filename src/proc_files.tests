@@ -52,7 +52,8 @@ test "a TCP table gives each connection's send queue" {
     "",
   ].join("\n")
 
-  expect parse_tcp_table(listing) == [TcpEntry { inode: 3958, queued: 142251 }]
+  ends = copy "0100007F:E8300100007F:8CC1".bytes
+  expect parse_tcp_table(listing) == [TcpEntry { inode: 3958, ends, queued: 142251 }]
 }
 
 expect parse_tcp_table("sl\n0: nonsense\n") is none

@@ -1,37 +1,55 @@
 // Counts what the renderer's processes send over TCP, which the counters in /proc leave out.
+import ./proc_files { TcpEntry }
 import ./processes { Survey }
 import ./ss
 
 pub type Uploads {
-  connections: Map<Int, Connection> = Map(),        // by the socket's inode
+  connections: Map<Int, Connection> = Map(),        // by the inode that each socket has, or had
   pub readonly ss_problem: ss.Unavailable? = none,  // the first, if there has been one
 }
 
 // The latest that's known of a connection's send queue, and of all that the other end has taken.
-data Connection { queued: Size = 0, delivered: Size = 0 }
+data Connection { ends: List<u8>, queued: Size = 0, delivered: Size = 0 }
 
 pub fn Uploads.new() -> Uploads { Uploads {} }
 
 // Returns the bytes sent since the previous call, or none if they're too many to count.
 pub fn Uploads.count(edit self, survey: Survey) -> Size? {
-  // A busy machine's tables can skip a connection, which mustn't then be counted from its start.
-  @connections.retain((inode, _) => survey.sockets.has(inode))
-  if survey.sockets.is_empty() { return 0 }
-  entries = survey.read_tcp_tables().filter(entry => survey.sockets.has(entry.inode))
-  if entries.is_empty() { return 0 }
+  if survey.sockets.is_empty() and @connections.is_empty() { return 0 }
+  entries = survey.read_tcp_tables()
+  Size.of(@count_open(entries, survey.sockets) + @count_closed(entries, survey.sockets))
+}
 
+fn Uploads.count_open(edit self, entries: [TcpEntry], held: Set<Int>) -> i128 {
+  ours = entries.filter(entry => held.has(entry.inode))
+  if ours.is_empty() { return 0 }
   delivered = ss.delivered_bytes() catch e {
     if @ss_problem is none { @ss_problem = e }
     Map<Int, Size>()
   }
 
   var total: i128 = 0
-  for entry in entries {
-    edit connection = @connections.get_or_insert(entry.inode, Connection {})
+  for entry in ours {
+    edit connection = @connections.get_or_insert(entry.inode, Connection { ends: entry.ends })
     total += connection.advance(entry.queued, delivered.get(entry.inode))
   }
 
-  Size.of(total)
+  total
+}
+
+// The kernel goes on sending what was queued when a socket was closed, which can be megabytes.
+fn Uploads.count_closed(edit self, entries: [TcpEntry], held: Set<Int>) -> i128 {
+  closed = Map.of(entries.filter(entry => entry.inode == 0), entry => (entry.ends, entry.queued))
+  var total: i128 = 0
+  for inode, edit connection in @connections {
+    if held.has(inode) { continue }
+    left = closed.get(connection.ends) else continue
+    total += max(replace(edit connection.queued, left) - left, 0)
+  }
+
+  // A busy machine's tables can skip an open one, which mustn't then be counted from its start.
+  @connections.retain((inode, connection) => held.has(inode) or closed.has(connection.ends))
+  total
 }
 
 // Returns the bytes sent since the previous look. `delivered` is the kernel's count, if it gave

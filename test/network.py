@@ -71,6 +71,15 @@ def paced():
     return connection
 
 
+def closed():
+    """All of it fits in the send queue, which drains after the socket has been closed."""
+    with connect() as connection:
+        time.sleep(1)
+        connection.setblocking(False)
+        queued = connection.send(frame)
+    receive(queued)
+
+
 def idle():
     return connect()
 

@@ -20,6 +20,10 @@ for scene in small_buffer paced; do
   expect_ended_after_work
 done
 
+begin "an upload that goes on after its socket is closed"
+play closed
+expect_ended_after_work
+
 for scene in idle stuck keep_alive; do
   begin "a hang with a connection: $scene"
   play $scene
