@@ -534,6 +534,25 @@ test "whatever the traffic, the kill comes a grace period after the allowance wa
   })
 }
 
+test "bytes that go to a socket by `write` count once, and writes to a disk add to them" {
+  (by_calls, to_storage, is_over) = each((3, 0, false), (5, 2, false), (6, 3, true), (3, 3, true))
+  sim.set_max_delay(0ms)
+  on_farm(() => {
+    _ = start_hang_with_sockets()
+    listing =
+      main_host().run_function(() => fake_tcp.ss_output([Socket { port: 72, delivered: 3 }]))
+    pass_time(15s)
+
+    // The next look finds both counts.
+    looks = Exec.calls.size
+    while Exec.calls.size == looks { pass_time(10ms) }
+    Exec.register("ss", Script { steps: [:stdout(listing)] })
+    on_host(() => fake_proc.set_written(renderer_pid, by_calls, to_storage))
+    pass_time(10s)
+    expect was_killed() == not is_over
+  })
+}
+
 test "if ss is missing, fails or hangs, a queue that moves is an upload and a stuck one isn't" {
   (script, why) = each(
     (Script { runnable: false }, "ss can't be started"),

@@ -69,6 +69,16 @@ pub fn Survey.written_since(self, earlier: Survey) -> Size? {
   Size.of(total)
 }
 
+// Returns the part of those bytes that went to a disk.
+pub fn Survey.stored_since(self, earlier: Survey) -> Size? {
+  var total: i128 = 0
+  for process, now in @counters {
+    total += now.to_storage - (earlier.counters.get(process)?.to_storage else 0)
+  }
+
+  Size.of(total)
+}
+
 // Reads every program's TCP connections, in the networks that these processes are in.
 pub fn Survey.read_tcp_tables(self) -> List<TcpEntry> {
   var entries = List<TcpEntry>()

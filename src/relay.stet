@@ -12,18 +12,27 @@ pub shared port Output = Progress {
   has_message,
   note_message,
   is_backed_up,
+  take_relayed,
   begin_write,
   end_write,
 }
 
-pub type Progress { was_message_seen: Bool = false, writes_under_way: Int = 0 }
+pub type Progress { was_message_seen: Bool = false, writes_under_way: Int = 0, relayed: Size = 0 }
 
 pub fn Progress.new() -> Progress { Progress {} }
 
 fn Progress.has_message(self) -> Bool { @was_message_seen }
 fn Progress.note_message(edit self) { @was_message_seen = true }
 fn Progress.is_backed_up(self) -> Bool { @writes_under_way > 0 }
-fn Progress.begin_write(edit self) { @writes_under_way += 1 }
+
+// Returns the bytes of output since the previous call.
+fn Progress.take_relayed(edit self) -> Size { replace(edit @relayed, 0) }
+
+fn Progress.begin_write(edit self, bytes: Size) {
+  @writes_under_way += 1
+  @relayed += bytes
+}
+
 fn Progress.end_write(edit self) { @writes_under_way -= 1 }
 
 // A write to `stderr` lets other tasks run while it waits for the reader. `blocking_stderr`
@@ -43,7 +52,7 @@ pub fn run(source: ConnId, destination: Destination, take finder: Finder) {
     if not Output.has_message() and finder.feed(piece) { Output.note_message() }
 
     // Losing the log mustn't cost the frame, so the stream is read to its end whatever happens.
-    Output.begin_write()
+    Output.begin_write(piece.size)
     tasks.uncanceled(forever, () => write(destination, piece)) catch e {
       if not has_warned { say("some of the renderer's output was lost: {e}") }
       has_warned = true

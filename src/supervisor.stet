@@ -217,9 +217,9 @@ fn counted_time(gap: Duration, is_backed_up: Bool) -> Duration {
 
 // Returns the bytes written or sent since the previous survey, or none if that isn't known.
 fn Observer.survey_again(edit self, running: Renderer) -> Size? {
-  (survey, sent) = {
+  (survey, relayed, sent) = {
     found = running.survey()
-    (found, @uploads.count(found))
+    (found, Output.take_relayed(), @uploads.count(found))
   } catch e {
     if not @is_blind {
       say("the renderer can't be inspected, and won't be ended until it can: {e}")
@@ -231,7 +231,8 @@ fn Observer.survey_again(edit self, running: Renderer) -> Size? {
 
   @is_blind = false
   earlier = replace(edit @survey, survey)
-  Size.of((try @survey.written_since(earlier)) + try sent)
+  written = try @survey.written_since(earlier)
+  uploads.add_to_writes(try sent, written, elsewhere: (try @survey.stored_since(earlier)) + relayed)
 }
 
 fn Observer.note_estimates(edit self) {

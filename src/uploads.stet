@@ -1,4 +1,4 @@
-// Counts what the renderer's processes send over TCP, which the counters in /proc leave out.
+// Counts what the renderer's processes send over TCP, which the counters in /proc mostly leave out.
 import ./proc_files { TcpEntry }
 import ./processes { Survey }
 import ./ss
@@ -60,4 +60,11 @@ fn Connection.advance(edit self, queued: Size, delivered: Size?) -> Size {
 
   // A queue that shrank is moving, and may have been emptied and refilled meanwhile.
   if queued < was_queued { was_queued } else { queued - was_queued }
+}
+
+// Adds one look's two counts, but no byte twice. `written` has what went to a socket by `write`,
+// though not by `send`, and Linux doesn't say which was used. So what was sent may already be in
+// any of it but `elsewhere`, the part that's known to have gone to a disk or to the output.
+pub fn add_to_writes(sent: Size, written: Size, elsewhere: Int) -> Size? {
+  Size.of(max(written, min(elsewhere, written) + sent))
 }

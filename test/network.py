@@ -1,6 +1,6 @@
 """A stand-in renderer that writes the layers, says DONE, uses a TCP connection, and hangs.
 
-usage: network.py SCENE [ADDRESS]
+usage: network.py SCENE [ADDRESS [PORT]]
 
 A scene that has work to finish makes the file "survived" when it's over. If nothing ends the
 renderer, it exits 15 seconds later, and so counts as finished.
@@ -88,6 +88,14 @@ def stuck():
     in_thread(lambda: connect().sendall(frame))
 
 
+def download():
+    """Reads from another program, until that closes the connection."""
+    connection = socket.create_connection((address, int(sys.argv[3])))
+    while connection.recv(65536):
+        pass
+    sys.exit()
+
+
 def keep_alive():
     def ping():
         connection = connect()
@@ -96,6 +104,28 @@ def keep_alive():
             time.sleep(0.1)
 
     in_thread(ping)
+
+
+def chat(say, message, seconds):
+    """Has `say` pass on the message ten times a second."""
+    connection = connect()
+    peer, _ = listener.accept()
+    start = time.monotonic()
+    for count in range(seconds * 10):
+        time.sleep(max(0, start + count / 10 - time.monotonic()))
+        say(connection, message)
+        peer.recv(len(message), socket.MSG_WAITALL)
+    open("survived", "w").close()
+
+
+def chat_by_write():
+    """These come to 60% of the allowance."""
+    chat(lambda connection, message: os.write(connection.fileno(), message), frame[:2000], 12)
+
+
+def chat_and_log():
+    """Each kind comes to 75% of the allowance."""
+    chat(lambda connection, message: (connection.send(message), os.write(1, message)), frame[:2500], 5)
 
 
 for layer in "a", "b":

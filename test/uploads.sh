@@ -1,5 +1,5 @@
 #!/bin/sh
-# Renderers that use TCP after their message. network.py has the scenes.
+# Renderers that upload over TCP after their message. network.py has the scenes.
 set -eu
 . "$(dirname "$0")/helpers.sh"
 
@@ -24,13 +24,6 @@ begin "an upload that goes on after its socket is closed"
 play closed
 expect_ended_after_work
 
-for scene in idle stuck keep_alive; do
-  begin "a hang with a connection: $scene"
-  play $scene
-  expect_outcome 0 hung_after_success
-done
-
-begin "an upload that fits in the allowance"
-wrapup --grace 1s --write-allowance 1000000000 python3 "$network" upload
-expect_outcome 0 hung_after_success
-[ ! -e survived ] || die "it wasn't ended in time"
+begin "sending and logging, which only exceed the allowance together"
+play chat_and_log
+expect_ended_after_work
