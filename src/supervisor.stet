@@ -110,6 +110,11 @@ fn watch(running: Renderer, plan: Plan, files: Layers) -> Ending {
       and bytes <= plan.write_allowance
   }
 
+  // Nor one that was last seen to be uploading.
+  claim before Renderer.kill(_, _, _) {
+    last Uploads.count returned some(sent) and sent <= plan.write_allowance
+  }
+
   // That look mustn't go stale, and a line for the log can wait for any length of time.
   claim before Log.line(_) { Observer.look.calls.size == Countdown.observe.calls.size }
   claim before Renderer.kill(_, _, _) {
@@ -182,8 +187,13 @@ fn Observer.look(edit self, running: Renderer, files: Layers) -> Look {
   claim if result.written is some(bytes) {
     last Renderer.survey returned survey
       and identical(survey, @survey)
-      and survey.written_since(old @survey) == bytes
+      and survey.written_since(old @survey) is some(written)
+      and last Uploads.count(_, counted) returned some(sent)
+      and identical(counted, survey)
+      and max(written, sent) <= bytes <= written + sent
   }
+
+  claim Uploads.count.calls.size <= 1  // A second count would lose the first one's bytes.
 
   // One that could lead to the kill isn't held up by the log.
   claim if result.written is not none and result.layers.all(state => state is :ready(_, _)) {
@@ -232,7 +242,8 @@ fn Observer.survey_again(edit self, running: Renderer) -> Size? {
   @is_blind = false
   earlier = replace(edit @survey, survey)
   written = try @survey.written_since(earlier)
-  uploads.add_to_writes(try sent, written, elsewhere: (try @survey.stored_since(earlier)) + relayed)
+  elsewhere = try Size.of((try @survey.stored_since(earlier)) + relayed)
+  uploads.add_to_writes(try sent, written, elsewhere)
 }
 
 fn Observer.note_estimates(edit self) {

@@ -55,6 +55,18 @@ fn Uploads.count_closed(edit self, entries: [TcpEntry], held: Set<Int>) -> i128 
 // Returns the bytes sent since the previous look. `delivered` is the kernel's count, if it gave
 // one.
 fn Connection.advance(edit self, queued: Size, delivered: Size?) -> Size {
+  // With a count, just what the other end has taken since is sent, whatever the queue does.
+  claim if delivered is some(now) { result == max(now - old @delivered, 0) and @delivered == now }
+
+  // Without one, a connection is sending exactly when its queue moves, and by no less than that.
+  claim if delivered is none {
+    (result > 0) == (queued != old @queued)
+      and result >= max(queued - old @queued, old @queued - queued)
+      and @delivered == old @delivered
+  }
+
+  claim @queued == queued
+
   was_queued = replace(edit @queued, queued)
   if delivered is some(now) { return max(now - replace(edit @delivered, now), 0) }
 
@@ -65,6 +77,11 @@ fn Connection.advance(edit self, queued: Size, delivered: Size?) -> Size {
 // Adds one look's two counts, but no byte twice. `written` has what went to a socket by `write`,
 // though not by `send`, and Linux doesn't say which was used. So what was sent may already be in
 // any of it but `elsewhere`, the part that's known to have gone to a disk or to the output.
-pub fn add_to_writes(sent: Size, written: Size, elsewhere: Int) -> Size? {
+pub fn add_to_writes(sent: Size, written: Size, elsewhere: Size) -> Size? {
+  claim if result is some(total) { max(sent, written) <= total <= sent + written }
+  claim if result is some(total) and elsewhere >= written { total == sent + written }
+  claim if result is some(total) and elsewhere == 0 { total == max(sent, written) }
+  claim if result is none { sent + written > Size.largest() }
+
   Size.of(max(written, min(elsewhere, written) + sent))
 }
