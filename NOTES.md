@@ -7,12 +7,14 @@ None.
 1. A completion message alone never gets my renderer ended. Every layer also has to be written,
    closed and passed by the checking command.
 2. Any write that's seen to an expected file starts the grace period again, in full.
-3. A renderer that's still writing elsewhere, or that can't be inspected, isn't ended.
+3. A renderer that's still writing elsewhere, or that can't be inspected, isn't ended. That includes
+   one that's seen to be sending more than the allowance over TCP.
 4. A forced ending is a success only if every layer passes its check after the renderer, and all
    that it started, is gone.
 5. A frame that's missing or damaged is never reported as a success. A layer counts only if its file
    changed during this run, and any change will do.
-6. A renderer that's done and hangs does get ended, and its frame counts as a success.
+6. A renderer that's done and hangs does get ended, and its frame counts as a success. That holds
+   when its connections are idle or stuck, however busy the rest of the machine's network is.
 
 Where rules 3 and 6 clash, rule 3 wins, since a lost frame costs more than a held machine.
 
@@ -27,6 +29,12 @@ Where rules 3 and 6 clash, rule 3 wins, since a lost frame costs more than a hel
     page, so that uses up the default allowance.
   - One that maps a file on another disk with a layer's inode number, which makes the layer look open.
   - One that writes to a file whose path is over 4,096 bytes long, and so can't be inspected.
+- A connection counts whoever is at the other end, even the renderer itself, and whoever sends on
+  it, if the renderer shares the socket with another program. After it's closed, it counts for as
+  long as its queue drains.
+- A byte that's sent by `write` counts twice if the other end only takes it after the next look.
+- `ss` is looked for on the PATH and then in /usr/sbin, and gets 10 s. A renderer that holds a socket
+  can't be inspected if its TCP tables in /proc can't be read.
 - A hung renderer gets SIGKILL with no SIGTERM first, since a handler might remove its output. All
   its processes get SIGSTOP just before, so that none can clean up after another's death.
 - If it's still there after `--kill-timeout`, the render is incomplete.
@@ -37,7 +45,7 @@ Where rules 3 and 6 clash, rule 3 wins, since a lost frame costs more than a hel
 - A renderer that's stopped by a signal counts as hung. The renderer has a process group of its own,
   so suspending wrapup's group doesn't suspend it.
 - Time doesn't count toward the grace period while the log's reader holds up the renderer's output,
-  and a pause of wrapup itself counts for a second at most.
+  and a pause of wrapup itself, or a slow look, counts for a second at most.
 - Layers are checked one at a time. While the renderer runs, a check that fails or times out is
   tried again when a file changes, or after a grace period. A final check gets one try. Only the
   exit code of the check's own shell counts, and whatever it leaves in the background is killed.

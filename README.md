@@ -21,17 +21,17 @@ output when that isn't a terminal, as most C programs do, add `--terminal`. `--h
 3. Every layer passes `--check`.
 4. Then `--grace` passes (2 minutes by default). Any write to a layer's file goes back to step 2.
    The period also starts again if the renderer's processes write more than `--write-allowance`
-   bytes to files or pipes in it (1 MiB by default, to allow for logging), or can't be inspected.
-   Raise the allowance for a renderer with a fast heartbeat file, or it's never ended. Some
-   [writes that Linux doesn't show](#writes-that-linux-doesnt-show) can't restart the period.
-   An upload over the network usually isn't seen, so make `--grace` longer than one takes.
+   bytes in it to files, pipes and [TCP connections](#uploads) (1 MiB by default, to allow for
+   logging), or can't be inspected. Raise the allowance for a renderer with a fast heartbeat file,
+   or it's never ended. [Writes that Linux doesn't show](#writes-that-linux-doesnt-show) can't
+   restart the period.
 
 wrapup then kills the renderer and all that it started, waits for them to go, and checks every layer
 again. It has to start the renderer itself, and not a client for one, such as `docker run` or `ssh`.
 
-Any change to a layer's file will do for step 2, and for the final checks. So an old frame passes if
-it's touched, linked to, or finished by an earlier attempt. If your farm minds that, remove old
-layers first.
+Any change to a layer's inode, size or modified time will do for step 2, and for the final checks.
+So an old frame passes if it's touched, linked to, or finished by an earlier attempt. If your farm
+minds that, remove old layers first.
 
 | Outcome | Meaning | Exit code |
 |-|-|-|
@@ -43,11 +43,30 @@ The outcome is logged on standard error, and `--report` saves it as JSON with ea
 Exit code 2 means that the setup was wrong and nothing was started, and 3 that the final report
 couldn't be saved.
 
+### Uploads
+Bytes that the renderer's processes send over TCP, on IPv4 or IPv6, count once the other end has
+taken them. So an idle or stuck connection doesn't count, and nor does what the renderer receives or
+other programs send. An upload has to move more than the allowance in each grace period, which by
+default is about 9 KB a second. None of this needs root.
+
+The exact count comes from `ss`, so **install iproute2 on the farm's machines**. While a renderer
+that's done holds a connection, wrapup runs `ss` at each look. The log says so if that fails.
+
+Without `ss`, or for a process in another network namespace, wrapup goes by the connection's send
+queue. One that has grown since the last look counts its growth, and one that has shrunk counts all
+that it held. That can count too much, and it misses an upload whose queue is the same size at every
+look: one that the network keeps up with, or a steady one with a small send buffer.
+
 ### Writes that Linux doesn't show
 - What a helper wrote since the last look (250 ms), if it ends and its parent ignores SIGCHLD.
   Without root, that's also missed for as long as the helper stays a zombie.
 - Those of a helper that /proc hides, such as a setuid one when it's mounted with `hidepid`.
 - Those through a mapping of a file in memory (tmpfs).
+- What's sent on a connection that opens and closes between two looks, or in the last 250 ms of one
+  that closes with nothing queued. Uploads by UDP, such as QUIC, usually aren't seen either.
+- Whether a `write` went to a socket. So as not to count a byte twice, a look that finds both sent
+  bytes and writes to tmpfs, a device or the renderer's own pipes counts just the larger. Writes to
+  a disk and to its output do add to what's sent.
 
 ## What's proved
 Each proof is about what wrapup saw. Whether it saw everything is in the next section.
@@ -57,8 +76,12 @@ Each proof is about what wrapup saw. Whether it saw everything is in the next se
   passed every layer, the latest look found every layer ready and counted the renderer's writes, and
   the countdown said that the grace period was over. Otherwise it's only ended if its first process
   was seen to have failed, or the wait for it was canceled, as by SIGTERM.
-- wrapup logs nothing between that look and the kill, so its own lines can't put the kill off. Each
-  process from that look is sent SIGSTOP before any is sent SIGKILL.
+- It isn't killed as hung if that look found more than the allowance sent over TCP. A look gives the
+  countdown no less than it found sent or written, and no more than their sum.
+- An open connection with an exact count adds just what that count has grown by, whatever is queued.
+  One without adds something exactly when its queue has changed.
+- wrapup logs nothing between the latest look and the kill, so its own lines can't put the kill off.
+  Each process from that look is sent SIGSTOP before any is sent SIGKILL.
 - The countdown never says that the period is over while a layer is seen to be unready or changed.
   Either one voids the checks, and the next grace period starts in full. So it does after too many
   bytes were written elsewhere, or a look that couldn't count them. Otherwise it says so exactly
@@ -90,14 +113,17 @@ Each proof is about what wrapup saw. Whether it saw everything is in the next se
 - Gathering the evidence: finding the message, reading /proc to find the renderer's processes, their
   open files and their write counters, adding those up, following a layer's link, and counting
   inotify's events.
+- Finding the renderer's connections, reading their counts and queues, following one that's been
+  closed, and adding those up.
 - That a renderer which is done does get ended in the end.
 - Reading the command line, and running the renderer and the check with the right arguments.
 - Relaying output, the log, the report's wording and field names, and signals.
 
 src/main.tests runs the program in simulated time, and test/ runs it on real processes, which needs
-python3. One rule is checked at run time: a report has one finding for each layer.
+python3 and ss. One rule is checked at run time: a report has one finding for each layer.
 
 It hasn't been tried with a real renderer, on NFS or as a user other than root. test/unprivileged.sh
 comes closest, as root with no capabilities. That can still open files that root owns, such as those
 in /proc of a process that's exiting. So before using wrapup on a farm, run `stet test --scripts` as
-the farm's user.
+the farm's user. Uploads were only tried on the loopback address, and another network namespace and
+a machine without IPv6 only in simulation.
