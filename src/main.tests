@@ -535,6 +535,7 @@ test "whatever the traffic, the kill comes a grace period after the allowance wa
 }
 
 test "bytes that go to a socket by `write` count once, and writes to a disk add to them" {
+  run_as_written()  // It waits for ss to be run, which damaged input can put off for good.
   (by_calls, to_storage, is_over) = each((3, 0, false), (5, 2, false), (6, 3, true), (3, 3, true))
   sim.set_max_delay(0ms)
   on_farm(() => {
