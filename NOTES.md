@@ -5,7 +5,7 @@ None.
 
 ## Rules that must always hold
 1. A completion message alone never gets my renderer ended. Every layer also has to be written,
-   closed and passed by the checking command.
+   closed and passed by the checking command, or else the render has to have stalled (rule 7).
 2. Any write that's seen to an expected file starts the grace period again, in full.
 3. A renderer that's still writing elsewhere, or that can't be inspected, isn't ended. That includes
    one that's seen to be sending more than the allowance over TCP.
@@ -15,13 +15,19 @@ None.
    changed during this run, and any change will do.
 6. A renderer that's done and hangs does get ended, and its frame counts as a success. That holds
    when its connections are idle or stuck, however busy the rest of the machine's network is.
+7. A render is only given up on if I gave `--stall`, and after a whole stall period in which no sign
+   of life was seen. README.md lists the signs.
+8. A render that's given up on is never a success.
+9. `--stall` never cuts short the checks or the grace period of a renderer that's done.
+10. Until the message or the render's end, no check is run, and a renderer that keeps a processor busy
+    has its layers examined ten times per `--stall` at most.
 
 Where rules 3 and 6 clash, rule 3 wins, since a lost frame costs more than a held machine.
 
 ## Other rules
 - A renderer that exits with a code other than 0, or dies of a signal that wrapup didn't send, is
   incomplete even if every layer passes.
-- A hang with a bad, missing or open layer is left to the farm's time limit.
+- Without `--stall`, a hang with a bad, missing or open layer is left to the farm's time limit.
 - So may these hangs be, since rule 3 wins:
   - Without root, one that keeps starting detached helpers. Only root may read what such a helper
     wrote just before it ended, so each ending starts the grace period again.
@@ -39,13 +45,20 @@ Where rules 3 and 6 clash, rule 3 wins, since a lost frame costs more than a hel
   its processes get SIGSTOP just before, so that none can clean up after another's death.
 - If it's still there after `--kill-timeout`, the render is incomplete.
 - A completion message is matched as exact text anywhere in a stream. It isn't needed for a normal
-  finish, but without one a hang is never ended.
+  finish, but without one a hang is only ended by `--stall`.
 - Helpers that outlive the first process count as the renderer. If that process failed, they're
   killed at once, unless it forbade inspection, which hides the failure until they end or are ended.
-- A renderer that's stopped by a signal counts as hung. The renderer has a process group of its own,
-  so suspending wrapup's group doesn't suspend it.
-- Time doesn't count toward the grace period while the log's reader holds up the renderer's output,
-  and a pause of wrapup itself, or a slow look, counts for a second at most.
+- A renderer that's done and stopped by a signal counts as hung. The renderer has a process group of
+  its own, so suspending wrapup's group doesn't suspend it.
+- Time doesn't count toward the grace or stall period while the log's reader holds up the renderer's
+  output, and a pause of wrapup itself, or a slow look, counts for a second at most.
+- A stop by a signal pauses the stall period, and doesn't restart it. A debugger's stop does neither.
+  What the renderer writes, reads or computes during a pause or a check still counts.
+- Any change to a layer's file is a sign of life, whoever makes it, and even a `touch` or a `chmod`.
+  So is closing one that was seen open for writing, even if nothing was written. Opening one isn't.
+  For this, a file that can't be examined is like a missing one.
+- Once a check has failed, the renderer doesn't count as done, so a stall period that runs out before
+  the retry, or at the same look, ends it.
 - Layers are checked one at a time. While the renderer runs, a check that fails or times out is
   tried again when a file changes, or after a grace period. A final check gets one try. Only the
   exit code of the check's own shell counts, and whatever it leaves in the background is killed.
