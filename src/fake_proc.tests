@@ -11,10 +11,12 @@ pub fn stat_line(
   threads: Int = 1,
   wait_status: Int = 0,
   child_faults: Int = 78,
+  ticks: [Int; 4] = [0; 4],  // its user and system time, and then its children's
+  start_time: Int = 27289,
 ) -> Text {
-  "2342 ({name}) {state} {parent} 2342 1420 0 -1 {flags} 75 {child_faults} 0 0 0 0 0 0 20 0 "
-    + "{threads} 0 27289 0 0 18446744073709551615 0 0 0 0 0 0 0 0 65538 1 0 0 17 0 0 0 0 0 0 0 0 0 "
-    + "0 0 0 0 {wait_status}\n"
+  "2342 ({name}) {state} {parent} 2342 1420 0 -1 {flags} 75 {child_faults} 0 0 "
+    + "{ticks[0]} {ticks[1]} {ticks[2]} {ticks[3]} 20 0 {threads} 0 {start_time} 0 0 "
+    + "18446744073709551615 0 0 0 0 0 0 0 0 65538 1 0 0 17 0 0 0 0 0 0 0 0 0 0 0 0 0 {wait_status}\n"
 }
 
 pub fn add_process(pid: Int, parent: Int) {
@@ -23,6 +25,7 @@ pub fn add_process(pid: Int, parent: Int) {
   io.make_folders("/proc/{pid}/fdinfo")
   io.save("/proc/{pid}/maps", "")
   set_written(pid, 0)
+  set_own_reads(pid, 0)
   set_status(pid, stat_line(parent))
 }
 
@@ -31,7 +34,23 @@ pub fn remove_process(pid: Int) { io.remove_tree("/proc/{pid}") }
 pub fn set_status(pid: Int, line: Str) { io.save("/proc/{pid}/stat", line) }
 
 pub fn set_written(pid: Int, by_calls: Int, to_storage: Int = 0) {
-  io.save("/proc/{pid}/io", "wchar: {by_calls}\nwrite_bytes: {to_storage}\n")
+  io.save(
+    "/proc/{pid}/io",
+    "rchar: 0\nwchar: {by_calls}\nread_bytes: 0\nwrite_bytes: {to_storage}\n",
+  )
+}
+
+pub fn set_read(pid: Int, by_calls: Int, from_storage: Int = 0) {
+  io.save("/proc/{pid}/io", reads(by_calls, from_storage))
+}
+
+// Sets the part of a process's reads that its first thread made.
+pub fn set_own_reads(pid: Int, by_calls: Int, from_storage: Int = 0) {
+  io.save("/proc/{pid}/task/{pid}/io", reads(by_calls, from_storage))
+}
+
+fn reads(by_calls: Int, from_storage: Int) -> Text {
+  "rchar: {by_calls}\nwchar: 0\nread_bytes: {from_storage}\nwrite_bytes: 0\n"
 }
 
 pub fn open_file(pid: Int, descriptor: Int, name: Str, is_writable: Bool) {

@@ -7,8 +7,11 @@ pub data Status {
   start_time: Int,
   is_exiting: Bool,
   is_dead: Bool,
+  is_stopped: Bool,   // by a signal
   wait_status: Int,   // 0 unless it has exited and failed
   child_faults: Int,  // the page faults of the children that it has waited for
+  own_ticks: Size,    // the user and system time of all its threads
+  child_ticks: Size,  // that of the children that it has waited for
 }
 
 const exiting_flag = 4  // the kernel's PF_EXITING
@@ -28,19 +31,34 @@ pub fn parse_status(text: [u8]) -> Status? {
     start_time: try fields[19].to_int(),
     is_exiting: is_zombie or (flags & exiting_flag) != 0,
     is_dead: is_zombie and threads <= 1,
+    is_stopped: fields[0] == "T".bytes,
     wait_status: try fields[49].to_int(),
     child_faults: try fields[8].to_int(),
+    own_ticks: try sum_of(fields[11], fields[12]),
+    child_ticks: try sum_of(fields[13], fields[14]),
   }
 }
 
-// The write counters in /proc/PID/io, which include those of the children that it has waited for.
-// Only `by_calls` sees a pipe or a disk in memory, and only `to_storage` sees a mapped file.
-pub data Counters { by_calls: Size = 0, to_storage: Size = 0 }
+fn sum_of(first: [u8], second: [u8]) -> Size? {
+  Size.of(try (try first.to_int()).checked_add(try second.to_int()))
+}
+
+// The counters in /proc/PID/io, which include those of the children that it has waited for.
+// Only `by_calls` sees a pipe or a disk in memory, and only `to_storage` sees a mapped file. Those
+// count writes, and the other two count reads in the same ways.
+pub data Counters {
+  by_calls: Size = 0,
+  to_storage: Size = 0,
+  read_by_calls: Size = 0,
+  from_storage: Size = 0,
+}
 
 pub fn parse_counters(text: [u8]) -> Counters? {
   Counters {
     by_calls: try Size.of(try number_after("wchar:", text, 10)),
     to_storage: try Size.of(try number_after("write_bytes:", text, 10)),
+    read_by_calls: try Size.of(try number_after("rchar:", text, 10)),
+    from_storage: try Size.of(try number_after("read_bytes:", text, 10)),
   }
 }
 

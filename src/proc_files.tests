@@ -1,14 +1,18 @@
 import ./fake_proc { stat_line }
 
 test "no name can be mistaken for a process's other fields" (name: Text) {
-  expect parse_status(stat_line(2341, name: "{name}) Z 1 (", threads: 8)) == Status {
-    parent: 2341,
-    start_time: 27289,
-    is_exiting: false,
-    is_dead: false,
-    wait_status: 0,
-    child_faults: 78,
-  }
+  expect parse_status(stat_line(2341, name: "{name}) Z 1 (", threads: 8, ticks: [1, 2, 4, 8]))
+    == Status {
+      parent: 2341,
+      start_time: 27289,
+      is_exiting: false,
+      is_dead: false,
+      is_stopped: false,
+      wait_status: 0,
+      child_faults: 78,
+      own_ticks: 3,
+      child_ticks: 12,
+    }
 }
 
 test "a process is dead only when its last thread is" {
@@ -22,8 +26,9 @@ test "a process is dead only when its last thread is" {
 
 expect parse_status("2342 (sh) S 2341") is none
 
-expect parse_counters("rchar: 1\nwchar: 20\ncancelled_write_bytes: 7\nwrite_bytes: 4096\n")
-  == Counters { by_calls: 20, to_storage: 4096 }
+expect parse_counters(
+  "rchar: 1\nwchar: 20\nread_bytes: 512\ncancelled_write_bytes: 7\nwrite_bytes: 4096\n"
+) == Counters { by_calls: 20, to_storage: 4096, read_by_calls: 1, from_storage: 512 }
 
 expect parse_counters("rchar: 1\nwchar: 20\n") is none
 

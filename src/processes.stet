@@ -1,4 +1,4 @@
-// Finds out from /proc which processes make up the renderer, and what they're writing.
+// Finds out from /proc which processes make up the renderer, and what they're doing.
 import file_details
 import io
 import ./proc_files { Counters, Status, TcpEntry }
@@ -16,6 +16,9 @@ pub fn OpenFiles.has(self, device: Int, inode: Int) -> Bool {
   @by_descriptor.has((device, inode)) or @by_mapping.has(inode)
 }
 
+// A process whose work counts as the renderer's. It has no counters if they can't be read.
+pub data Member { status: Status, counters: Counters? }
+
 // A renderer's processes at one moment.
 pub type Survey {
   pub readonly open_files: OpenFiles = OpenFiles {},
@@ -23,7 +26,9 @@ pub type Survey {
   // One thread in each of their network namespaces. A kernel that has none has just one network.
   networks: Map<Int?, Int> = Map(),
   living: List<ProcessId> = [],
-  // These include the zombies' and the tracker's, which hold what finished helpers wrote.
+  pub readonly is_stopped: Bool = false,  // whether a signal has stopped any of them
+  // These include the zombies' and the tracker's, which hold what finished helpers did.
+  statuses: Map<Int, Status> = Map(),
   counters: Map<ProcessId, Counters> = Map(),
   // This changes when an orphan ends, if the tracker's counters can't be read.
   uncounted_orphans: Int = 0,
@@ -38,6 +43,7 @@ pub fn Survey.of(first: Int) -> Survey {
   var survey = Survey {}
   for (pid, found) in descendants(root.parent) {
     process = ProcessId { pid, start_time: found.start_time }
+    survey.statuses[pid] = found
     if found.is_dead {
       // Only root may read a zombie's counters. Its parent gets them when it waits for it.
       survey.counters[process] = counters_of(pid) catch _ { continue }
@@ -54,6 +60,13 @@ pub fn Survey.of(first: Int) -> Survey {
 }
 
 pub fn Survey.processes(self) -> List<ProcessId> { @living }
+
+pub fn Survey.members(self) -> Map<Int, Member> {
+  Map.of_pairs(@statuses.map((pid, found) => {
+    process = ProcessId { pid, start_time: found.start_time }
+    (pid, Member { status: found, counters: @counters.get(process) })
+  }))
+}
 
 // Returns how many bytes were written between the two surveys, or none if that isn't known. What a
 // process wrote counts a second time when its parent waits for it, which errs on the side of
@@ -144,7 +157,8 @@ fn descendants(root: Int) -> List<(Int, Status)> {
 // anyone can see that it has waited for a process.
 fn Survey.add_tracker(edit self, pid: Int) {
   tracker = visible_status(pid) else return
-  counters = counters_of(pid) catch io.Error { reason: :denied, .. } {
+  @statuses[pid] = Status { ..tracker, own_ticks: 0 }
+  counters = tracker_counters(pid) catch io.Error { reason: :denied, .. } {
     @uncounted_orphans = tracker.child_faults
     return
   }
@@ -152,10 +166,29 @@ fn Survey.add_tracker(edit self, pid: Int) {
   @counters[ProcessId { pid, start_time: tracker.start_time }] = counters
 }
 
+// Leaves out the tracker's own reads, since it polls /proc once the first process has exited. The
+// two files only agree if it read nothing between them.
+fn tracker_counters(pid: Int) -> Counters {
+  own_file: Path = "/proc/{pid}/task/{pid}/io"
+  loop {
+    total = counters_of(pid)
+    own = parsed(own_file, proc_files.parse_counters)
+    if counters_of(pid) != total { continue }
+    return Counters {
+      ..total,
+      read_by_calls: Size.of(total.read_by_calls - own.read_by_calls)
+        else fail io.error(own_file, :invalid),
+      from_storage: Size.of(total.from_storage - own.from_storage)
+        else fail io.error(own_file, :invalid),
+    }
+  }
+}
+
 fn Survey.add(edit self, process: ProcessId) {
   // One that's exiting has let go of its files, but isn't gone until the kernel has finished with
   // it.
-  thread = running_thread(process.pid) else return
+  (thread, its_status) = running_thread(process.pid) else return
+  if its_status.is_stopped { @is_stopped = true }
   for descriptor in numbers_in("/proc/{thread}/fd") {
     // It was closed.
     @add_descriptor(thread, descriptor) catch io.Error { reason: :missing, .. } {}
@@ -174,11 +207,11 @@ fn Survey.add(edit self, process: ProcessId) {
 
 fn counters_of(pid: Int) -> Counters { parsed("/proc/{pid}/io", proc_files.parse_counters) }
 
-// Once the first thread has exited, a process's files only show under one of the others.
-fn running_thread(pid: Int) -> Int? {
+// Once the first thread has exited, a process's files and state only show under one of the others.
+fn running_thread(pid: Int) -> (Int, Status)? {
   threads = numbers_in("/proc/{pid}/task") catch io.Error { reason: :missing, .. } { return none }
   for thread in threads {
-    if status(thread) is some(found) and not found.is_exiting { return thread }
+    if status(thread) is some(found) and not found.is_exiting { return (thread, found) }
   }
 
   none

@@ -123,3 +123,21 @@ test "a process is gone once it's dead or its id is reused, and not while it's e
   remove_process(12)
   expect is_gone(process)
 }
+
+test "a renderer is stopped if a signal has stopped any of its processes" {
+  (pid, parent, state, is_stopped) =
+    each((11, 10, "T", true), (13, 10, "T", true), (12, 11, "t", false), (20, 1, "T", false))
+  add_family()
+  set_status(pid, stat_line(parent, state))
+  expect Survey.of(11).is_stopped == is_stopped
+}
+
+test "a process whose first thread has exited is stopped if its other threads are" {
+  add_family()
+  set_status(12, stat_line(11, "Z", threads: 2))
+  add_process(15, 1)
+  io.make_folders("/proc/12/task/15")
+  expect not Survey.of(11).is_stopped
+  set_status(15, stat_line(1, "T"))
+  expect Survey.of(11).is_stopped
+}

@@ -1,0 +1,94 @@
+// Measures the processor time that the renderer's processes use, and the bytes that they read.
+//
+// When a process is waited for, Linux adds its totals to those of the one that waits. The meter
+// leaves out the part of them that it has already counted.
+import ./proc_files { Counters }
+import ./processes { Member, Survey }
+
+pub data Usage { cpu: Duration, bytes_read: Size }
+
+// Linux gives times in hundredths of a second, however fast the kernel's own clock ticks.
+const tick = 10ms
+
+// `known` has the latest totals of each process, by its id.
+pub type Meter { known: Map<Int, Reading> = Map() }
+
+data Reading { parent: Int, start_time: Int, own_ticks: Size = 0, totals: Totals = Totals {} }
+
+// The counts that grow when a process waits for another.
+data Totals { child_ticks: Size = 0, by_calls: Size = 0, from_storage: Size = 0 }
+
+pub fn Meter.new() -> Meter { Meter {} }
+
+// Returns what was used since the previous call, or none if that's too much to count.
+pub fn Meter.advance(edit self, survey: Survey) -> Usage? {
+  earlier = replace(edit @known, Map())
+  members = survey.members()
+  inherited = inheritances(earlier, members)
+  var ticks: i128 = 0, bytes: i128 = 0
+  for pid, member in members {
+    before = if earlier.get(pid) is some(reading) and reading.is_of(member) {
+      reading
+    } else {
+      Reading { parent: member.status.parent, start_time: member.status.start_time }
+    }
+
+    now = before.updated(member)
+    counted = inherited.get(pid) else Totals {}
+    ticks += max(now.own_ticks - before.own_ticks, 0)
+    ticks += growth(before.totals.child_ticks, now.totals.child_ticks, counted.child_ticks)
+    bytes += max(
+      growth(before.totals.by_calls, now.totals.by_calls, counted.by_calls),
+      growth(before.totals.from_storage, now.totals.from_storage, counted.from_storage),
+    )
+
+    @known[pid] = now
+  }
+
+  Usage { cpu: tick * (try Size.of(ticks)), bytes_read: try Size.of(bytes) }
+}
+
+fn Reading.is_of(self, member: Member) -> Bool { @start_time == member.status.start_time }
+
+// A process whose counters can no longer be read keeps the ones that it had.
+fn Reading.updated(self, member: Member) -> Reading {
+  counters = member.counters
+    else Counters { read_by_calls: @totals.by_calls, from_storage: @totals.from_storage }
+  Reading {
+    parent: member.status.parent,
+    start_time: member.status.start_time,
+    own_ticks: member.status.own_ticks,
+    totals: Totals {
+      child_ticks: member.status.child_ticks,
+      by_calls: counters.read_by_calls,
+      from_storage: counters.from_storage,
+    },
+  }
+}
+
+// Returns the part of a total's growth that's new. `counted` is what had been counted of the
+// processes that have just gone. If the total grew by less, it didn't get theirs, as happens to a
+// parent that ignores SIGCHLD.
+fn growth(before: Size, now: Size, counted: Size) -> Size {
+  claim if now >= before + counted { before + counted + result == now }
+  claim if before <= now < before + counted { before + result == now }
+
+  grown = max(now - before, 0)
+  if grown >= counted { grown - counted } else { grown }
+}
+
+// Adds up the totals of the processes that have gone, under the nearest ancestor that's left.
+fn inheritances(earlier: Map<Int, Reading>, members: Map<Int, Member>) -> Map<Int, Totals> {
+  var gone = earlier, by_heir = Map<Int, Totals>()
+  gone.retain((pid, reading) => not (members.get(pid) is some(member) and reading.is_of(member)))
+  for _, reading in gone {
+    var heir = reading.parent
+    while gone.get(heir) is some(ancestor) { heir = ancestor.parent }
+    edit totals = by_heir.get_or_insert(heir, Totals {})
+    totals.child_ticks += reading.own_ticks + reading.totals.child_ticks
+    totals.by_calls += reading.totals.by_calls
+    totals.from_storage += reading.totals.from_storage
+  }
+
+  by_heir
+}
