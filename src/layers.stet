@@ -120,6 +120,45 @@ fn Expected.state(self, events: WriteEvents, open_files: OpenFiles) -> State {
   :ready(now, events.count(@layer.path))
 }
 
+// Follows the layers' files from one examination to the next, whether or not they're ready.
+pub type Changes { events: WriteEvents, latest: List<Sighting> }
+
+// A file that's missing or can't be examined has no stamp.
+data Sighting { path: Path, stamp: Stamp?, writes_seen: Int = 0, is_open: Bool = false }
+
+// Starts from what was there before the render, and examines nothing.
+pub fn Changes.new(files: Layers) -> Changes {
+  Changes {
+    events: WriteEvents.new(),
+    latest: files.expected.map(file => Sighting { path: file.layer.path, stamp: file.earlier }),
+  }
+}
+
+// Returns whether a file was written, replaced, created, removed or closed since the previous call.
+pub fn Changes.examine(edit self, open_files: OpenFiles) -> Bool {
+  @events.collect()
+  var has_changed = false
+  for edit was in @latest {
+    now = sight(was.path, @events, open_files)
+    if now.shows_work_since(was) { has_changed = true }
+    was = now
+  }
+
+  has_changed
+}
+
+fn Sighting.shows_work_since(self, was: Sighting) -> Bool {
+  @stamp != was.stamp or @writes_seen != was.writes_seen or (was.is_open and not @is_open)
+}
+
+fn sight(path: Path, events: WriteEvents, open_files: OpenFiles) -> Sighting {
+  found = file_details.metadata(path, true) catch _ { none }
+  file = found else return Sighting { path, stamp: none }
+  is_open = open_files.has(file.device, file.inode)
+    or (file.kind is :file and (io.is_open_for_writing(behind_link(path)) catch _ { none }) == true)
+  Sighting { path, stamp: stamp(file), writes_seen: events.count(path), is_open }
+}
+
 // Returns the path of the file itself, for a call that doesn't follow links.
 fn behind_link(path: Path) -> Path {
   if io.stat_no_follow(path)?.kind == :link { system.any_path(io.real_path(path)) } else { path }

@@ -66,3 +66,41 @@ test "a write is seen on a machine that has no watcher to spare" {
   io.open_to_write(frame).add("!")
   expect files.look(edit events) != before
 }
+
+type Change = written | emptied | replaced | removed | only_inotify_sees
+
+test "each change to a file is seen once, whether or not it's open" {
+  var changes = Changes.new(second_attempt())
+  _writer = if each(false, true) { io.open_to_write(frame) } else { io.open(frame) }
+  expect not changes.examine(OpenFiles.empty())
+  match each(Change.all) {
+    :written => io.open_to_write(frame).write_at(0, "PIXELS")
+    :emptied => io.open_to_write(frame).resize(0)
+    :replaced => io.save(frame, "pixels")
+    :removed => io.remove(frame)
+    :only_inotify_sees => Watch.after(0s, :written, frame)
+  }
+
+  expect changes.examine(OpenFiles.empty())
+  expect not changes.examine(OpenFiles.empty())
+}
+
+test "creating a file is a change, and staying missing or unreadable isn't" {
+  var changes = Changes.new(Layers.new([Layer { name: "beauty", path: frame }]))
+  expect not changes.examine(OpenFiles.empty())
+  Fs.denied = [frame]
+  expect not changes.examine(OpenFiles.empty())
+  Fs.denied = []
+  io.save(frame, "")
+  expect changes.examine(OpenFiles.empty())
+}
+
+test "closing a file is a change, and opening it or keeping it open isn't" {
+  var changes = Changes.new(second_attempt())
+  {
+    _writer = io.open_to_write(frame)
+    for _ in 0..2 { expect not changes.examine(OpenFiles.empty()) }
+  }
+
+  expect changes.examine(OpenFiles.empty())
+}
