@@ -9,6 +9,7 @@ import ./checker { Checker }
 import ./layers { Layer, Layers }
 import ./renderer { Launch }
 import ./report { Report }
+import ./stall { Limits }
 import ./supervisor { Plan }
 
 // Runs a renderer, and ends it if it hangs after its work is done.
@@ -18,13 +19,18 @@ data Options {
   check: NotBlank,  // a shell line that exits with 0 if file $1 has a good layer $2
   grace: Period = 2m,  // how long a finished renderer has to be quiet before it's ended
   write_allowance: Size = 1048576,  // what it may write elsewhere in that time and still be quiet
+  stall: Period?,  // give up on a render that shows no sign of life for this long
+  cpu_allowance: Allowance?,  // the processor time that a stalled one may use (default: stall / 20)
   check_timeout: Period = 5m,  // the time limit for checking one layer
   kill_timeout: Period = 5m,  // how long to wait for a killed renderer to go
   terminal: Bool,  // send the renderer's output through a terminal, so that it isn't buffered
   report: cli.File?,  // where to save a report in JSON
   renderer: cli.Setting,
   arguments: cli.Rest,
-} where layer.size > 0, "--layer is needed", done.size > 0, "--done is needed"
+}
+  where layer.size > 0, "--layer is needed",
+    done.size > 0, "--done is needed",
+    cpu_allowance is none or stall is not none, "--cpu-allowance needs --stall"
 
 Options is cli.Cli {
   layer as "--layer NAME=FILE"
@@ -37,6 +43,7 @@ Options is cli.Cli {
 
 type NotBlank = Text where not it.is_blank(), "can't be blank"
 type Period = Duration where it > 0s, "has to be more than 0s"
+type Allowance = Duration where it >= 0s, "has to be 0s or more"
 
 fn Options.plan(self) -> Plan {
   Plan {
@@ -50,6 +57,9 @@ fn Options.plan(self) -> Plan {
     grace: @grace,
     write_allowance: @write_allowance,
     kill_timeout: @kill_timeout,
+    stall: @stall.map(period => {
+      Limits { period, bytes: @write_allowance, cpu: @cpu_allowance else (period / 20) }
+    }),
   }
 }
 

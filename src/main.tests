@@ -128,6 +128,9 @@ test "a wrong command line starts nothing" {
     "{job} --done= render",
     "{job}",
     "{job} --check-timeout 0s render",
+    "{job} --stall 0s render",
+    "{job} --stall 1m --cpu-allowance=-1s render",
+    "{job} --cpu-allowance 0s render",
   )
   on_farm(() => {
     expect run_command(line).exit_code == 2
@@ -140,13 +143,15 @@ test "the report says incomplete until the render is over, and then lists each l
     write_file("report.json", `{"outcome":"finished"}`)
     wrapup = start_render(exits_with(0), "--report report.json")
     expect read_file("report.json")
-      == `{"outcome":"incomplete","reason":"wrapup is still running, or was killed","layers":[]}`
+      == `{"outcome":"incomplete","reason":"wrapup is still running, or was killed",`
+        + `"stalled":false,"layers":[]}`
         + "\n"
 
     write_file("beauty.exr", "beauty")
     expect wrapup.wait_for_exit(1m) == 1
     expect read_file("report.json")
-      == `{"outcome":"incomplete","reason":"the renderer exited with code 0","renderer_exit_code":0,`
+      == `{"outcome":"incomplete","reason":"the renderer exited with code 0",`
+        + `"stalled":false,"renderer_exit_code":0,`
         + `"layers":[{"name":"beauty","file":"beauty.exr","passed":true},`
         + `{"name":"depth","file":"depth.exr","passed":false,"problem":"its file is missing"}]}`
         + "\n"
@@ -691,7 +696,7 @@ test "the exit code and the report agree about a forced ending" {
       == `{"outcome":"`
         + outcome
         + `","reason":"the renderer hung after its work was done, and was ended",`
-        + `"layers":[{"name":"beauty","file":"beauty.exr","passed":true},`
+        + `"stalled":false,"layers":[{"name":"beauty","file":"beauty.exr","passed":true},`
         + `{"name":"depth","file":"depth.exr","passed":`
         + depth
         + "}]}\n"
@@ -816,5 +821,135 @@ test "SIGTERM during the final checks leaves the render incomplete" {
     expect wrapup.wait_for_exit(15s) == 143
     report = read_file("report.json") else panic("it's saved before the render")
     expect report.starts_with(`{"outcome":"incomplete","reason":"the renderer exited with code 0"`)
+  })
+}
+
+// Starts a renderer that prints this and then hangs, and returns 1 s into a stall period of 9 s.
+fn start_stall(message: Str = "99%", options: Str = "") -> HostProcess {
+  start_hang(message, "--stall 9s {options}")
+}
+
+// A look may pass before a sign is seen, and two after the period. A layer's change may also wait
+// for a ninth of the period.
+fn expect_given_up_after(time: Duration, latest_sight: Duration = 0s) {
+  expect_left_alone(time)
+  pass_time(latest_sight + 800ms)
+  expect was_killed()
+}
+
+fn set_renderer_status(state: Str = "S", ticks: Int = 0) {
+  line = fake_proc.stat_line(tracker, state, ticks: [ticks, 0, 0, 0])
+  on_host(() => fake_proc.set_status(renderer_pid, line))
+}
+
+test "a render that stalls is ended and then checked, and is incomplete though its layers pass" {
+  (is_gone, fate) = each((true, "was ended"), (false, "is still there after being killed"))
+  on_farm(() => {
+    wrapup = start_stall(options: "--report report.json --kill-timeout 5s")
+    write_layers()
+    expect_given_up_after(9s, latest_sight: 1s)
+    expect Exec.calls.size == 1
+    if is_gone { on_host(() => fake_proc.remove_process(renderer_pid)) }
+    expect wrapup.wait_for_exit(10s) == 1
+    expect wrapup.stderr().lines() == [
+      "wrapup: the stall period has passed with no sign of life, so the renderer is being ended",
+      "wrapup: incomplete: the renderer stalled, and {fate}",
+    ]
+
+    expect read_file("report.json")
+      == `{"outcome":"incomplete","reason":"the renderer stalled, and `
+        + fate
+        + `","stalled":true,"layers":[{"name":"beauty","file":"beauty.exr","passed":true},`
+        + `{"name":"depth","file":"depth.exr","passed":true}]}`
+        + "\n"
+  })
+}
+
+test "a renderer that exits as its stall period runs out has finished" {
+  on_farm(() => {
+    on_host(() => fake_proc.add_process(renderer_pid, tracker))
+    wrapup = start_render(exits_with(0), "--stall 8.9s")
+    write_layers()
+    expect wrapup.wait_for_exit(1m) == 0
+    expect wrapup.stderr() == "wrapup: finished: the renderer exited with code 0\n"
+  })
+}
+
+test "a renderer that has exited isn't given up on while its exit code is on the way" {
+  on_farm(() => {
+    on_host(() => fake_proc.add_process(renderer_pid, tracker))
+    wrapup = start_render(exits_with(0), "--stall 2s")
+    write_layers()
+    set_renderer_status("Z")
+    expect wrapup.wait_for_exit(1m) == 0
+  })
+}
+
+type Work = writing | reading | computing
+
+test "a stalled renderer may use exactly an allowance, and any more restarts the period" {
+  (work, option, allowance) = each<(Work, Str, Int)>(
+    (:writing, "--write-allowance 100", 100),
+    (:reading, "--write-allowance 100", 100),
+    (:computing, "", 45),
+    (:computing, "--cpu-allowance 0s", 0),
+    (:computing, "--cpu-allowance 1m", 6000),
+  )
+
+  excess = each(0, 1)
+  on_farm(() => {
+    _ = start_stall(options: option)
+    for total in [allowance / 2, allowance + excess] {
+      pass_time(2s)
+      match work {
+        :writing => on_host(() => fake_proc.set_written(renderer_pid, total))
+        :reading => on_host(() => fake_proc.set_read(renderer_pid, total))
+        :computing => set_renderer_status(ticks: total)
+      }
+    }
+
+    expect_given_up_after(if excess > 0 { 9s } else { 4s })
+  })
+}
+
+test "closing a layer restarts the stall period, and keeping it open doesn't" {
+  closes = each(false, true)
+  on_farm(() => {
+    write_layers()
+    _ = start_stall()
+    on_host(() => fake_proc.open_file(renderer_pid, 5, "depth.exr", true))
+    pass_time(7.9s)
+    if closes { on_host(() => fake_proc.close_file(renderer_pid, 5)) }
+    expect_given_up_after(if closes { 9.3s } else { 0.1s })
+  })
+}
+
+test "a renderer that can't be inspected starts the stall period again" {
+  on_farm(() => {
+    _ = start_stall()
+    pass_time(5s)
+    main_host().edit_disk(disk => { disk.denied = ["/proc/{renderer_pid}/io"] })
+    expect_left_alone(20s)
+    main_host().edit_disk(disk => { disk.denied = [] })
+    expect_given_up_after(9s)
+  })
+}
+
+test "the stall period is paused while the renderer is stopped" {
+  on_farm(() => {
+    _ = start_stall()
+    pass_time(5s)
+    set_renderer_status("T")
+    expect_left_alone(20s)
+    set_renderer_status("S")
+    expect_given_up_after(3s)
+  })
+}
+
+test "an hour for which the machine was paused takes a second at most from the stall period" {
+  on_farm(() => {
+    _ = start_stall()
+    main_host().pause(1h)
+    expect_given_up_after(1h + 7s)
   })
 }

@@ -64,7 +64,7 @@ fn open_terminal() -> (Conn, Conn) {
 
 // Waits for all of its processes to end. Returns none if some are still running after that time.
 pub fn Renderer.wait(self, time: Duration) -> Ending? {
-  claim if succeeds { result != :forced }
+  claim if succeeds { result is not some(:forced | :survived | :stalled(_)) }
   claim if fails { tasks.Tasks.canceled returned true }
   claim if succeeds {
     (result is none) == (last exec.wait_for_end returned :timed_out)
@@ -127,17 +127,31 @@ pub fn Renderer.survey(self) -> Survey { Survey.of(Exec.pid(@child)) }
 // Stops a renderer whose work is no longer wanted.
 pub fn Renderer.stop(self) { _ = exec.stop(@child, :term, time_to_stop) }
 
+// Why a renderer is killed: it hung after its work was done, or it stalled before that.
+pub table Cause | reason: Str {
+  hang          | "the grace period is over"
+  stall         | "the stall period has passed with no sign of life"
+}
+
+fn Cause.ending(self, has_survived: Bool) -> Ending {
+  if self is :stall { :stalled(has_survived) } else if has_survived { :survived } else { :forced }
+}
+
 // Ends a renderer that hangs, and waits for its processes, `known`, to go. It sends SIGKILL because
 // a renderer's handler for SIGTERM may remove or rewrite its output.
-pub fn Renderer.kill(self, known: [ProcessId], patience: Duration) -> Ending {
+pub fn Renderer.kill(self, known: [ProcessId], patience: Duration, cause: Cause) -> Ending {
   // A renderer that failed by itself is never taken for one that was ended, nor the reverse.
   claim if succeeds {
-    (result is :forced)
+    (result is :forced | :stalled(false))
       == (last are_gone(known) returned true
         and (last Renderer.wait returned some(:exited(0))
           or (last Renderer.wait returned some(:crashed(9))
             and Renderer.first_is_dead returned false)))
   }
+
+  // Nor is a stall ever taken for a hang, or a hang for a stall.
+  claim if succeeds and result is :forced | :survived { cause is :hang }
+  claim if succeeds and result is :stalled(_) { cause is :stall }
 
   claim before Renderer.first_is_dead(_) { Exec.signal never called }
   claim before Exec.signal(_, signal, whole_group) { signal is :kill and whole_group }
@@ -163,25 +177,25 @@ pub fn Renderer.kill(self, known: [ProcessId], patience: Duration) -> Ending {
 
   // If this fails, the renderer has either just exited or will be found to have survived.
   _ = Exec.signal(@child, :kill, true)
-  say("the grace period is over, so the renderer is being ended")
-  ending = @wait(patience) else return :survived
+  say("{cause.reason}, so the renderer is being ended")
+  ending = @wait(patience) else return cause.ending(has_survived: true)
 
   // The runtime stops waiting after some seconds, and a large renderer can take longer to die.
   while not are_gone(known) {
-    if Clock.monotonic() >= deadline { return :survived }
+    if Clock.monotonic() >= deadline { return cause.ending(has_survived: true) }
     if tasks.sleep(100ms) is not :woke { fail Interrupted {} }
   }
 
   // With any other ending, it had failed by itself before the signal came.
   if ending == :exited(0) or (ending == :crashed(unix.SignalKind.kill.number) and not was_dead) {
-    :forced
+    cause.ending(has_survived: false)
   } else {
     ending
   }
 }
 
 // A process that can't be examined isn't known to be gone.
-fn are_gone(known: [ProcessId]) -> Bool {
+pub fn are_gone(known: [ProcessId]) -> Bool {
   claim if result {
     every process in known { processes.is_gone(process) returned true }
   }

@@ -7,6 +7,7 @@ import ./verdict { Ending, Finding, Outcome }
 pub type Report {
   pub readonly outcome: Outcome,
   reason: Text,
+  stalled: Bool,
   renderer_exit_code: Int? = none,
   layers: List<LayerReport> = [],
 }
@@ -17,14 +18,15 @@ Report is Json
 
 // Stands in for the report while the render runs, in case wrapup is killed.
 pub fn Report.pending() -> Report {
-  claim result.outcome is :incomplete
+  claim result.outcome is :incomplete and not result.stalled
 
-  Report { outcome: :incomplete, reason: "wrapup is still running, or was killed" }
+  Report { outcome: :incomplete, reason: "wrapup is still running, or was killed", stalled: false }
 }
 
 pub fn Report.new(ending: Ending, expected: [Layer], findings: [Finding]) -> Report {
   require findings.size == expected.size
   claim result.outcome == verdict.outcome(ending, findings)
+  claim result.stalled == (ending is :stalled(_))
   claim result.layers.size == expected.size
   claim every at, layer in result.layers {
     layer.name == expected[at].name and layer.passed == (findings[at] is :passed)
@@ -43,6 +45,7 @@ pub fn Report.new(ending: Ending, expected: [Layer], findings: [Finding]) -> Rep
   Report {
     outcome: verdict.outcome(ending, findings),
     reason: ending.describe(),
+    stalled: ending is :stalled(_),
     renderer_exit_code: if ending is :exited(code) { code } else { none },
     layers,
   }

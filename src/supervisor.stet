@@ -3,15 +3,17 @@ import io
 import tasks
 import unix
 import ./checker { Checker }
-import ./countdown { Countdown, Look }
+import ./countdown { Countdown, Elapsed, Look }
 import ./layers { Layers }
 import ./messages { Finder }
 import ./processes { Survey }
 import ./relay { Output, Progress }
 import ./renderer { Interrupted, Launch, NotStarted, Renderer }
 import ./report { say }
+import ./stall { Limits }
 import ./uploads { Uploads }
 import ./verdict { Ending }
+import ./watchdog { Watchdog }
 import ./write_events { WriteEvents }
 
 pub data Plan {
@@ -21,6 +23,7 @@ pub data Plan {
   grace: Duration,
   write_allowance: Size,
   kill_timeout: Duration,
+  stall: Limits?,
 }
 
 const look_interval = 250ms
@@ -77,12 +80,14 @@ fn relay_both(running: Renderer, messages: [List<u8>]) {
 }
 
 fn watch(running: Renderer, plan: Plan, files: Layers) -> Ending {
-  // The renderer is only killed after its message, a round of checks that passed, and the
+  // The renderer is only killed as hung after its message, a round of checks that passed, and the
   // countdown.
-  claim before Renderer.kill(_, _, _) {
-    Output.has_message returned true
-      and last Observer.check returned true
-      and last Countdown.observe returned :end_renderer
+  claim before Renderer.kill(_, _, _, cause) {
+    if cause is :hang {
+      Output.has_message returned true
+        and last Observer.check returned true
+        and last Countdown.observe returned :end_renderer
+    }
   }
 
   // The countdown has the plan's limits, and is given each look once, as soon as it's taken.
@@ -103,26 +108,28 @@ fn watch(running: Renderer, plan: Plan, files: Layers) -> Ending {
 
   // The harm to avoid is killing a renderer that was last seen with unfinished work, or wasn't
   // seen.
-  claim before Renderer.kill(_, _, _) {
-    last Observer.look returned look
-      and look.layers.all(state => state is :ready(_, _))
-      and look.written is some(bytes)
-      and bytes <= plan.write_allowance
+  claim before Renderer.kill(_, _, _, cause) {
+    if cause is :hang {
+      last Observer.look returned look
+        and look.layers.all(state => state is :ready(_, _))
+        and look.written is some(bytes)
+        and bytes <= plan.write_allowance
+    }
   }
 
   // Nor one that was last seen to be uploading.
-  claim before Renderer.kill(_, _, _) {
+  claim before Renderer.kill(_, _, _, _) {
     last Uploads.count returned some(sent) and sent <= plan.write_allowance
   }
 
   // That look mustn't go stale, and a line for the log can wait for any length of time.
   claim before Log.line(_) { Observer.look.calls.size == Countdown.observe.calls.size }
-  claim before Renderer.kill(_, _, _) {
+  claim before Renderer.kill(_, _, _, _) {
     after Countdown.observe returned :end_renderer { Log.line never called }
   }
 
   // It then waits for all the processes that this look found.
-  claim before Renderer.kill(_, known, patience) {
+  claim before Renderer.kill(_, known, patience, _) {
     last Renderer.survey returned survey
       and known == survey.processes()
       and patience == plan.kill_timeout
@@ -140,14 +147,26 @@ fn watch(running: Renderer, plan: Plan, files: Layers) -> Ending {
     }
   }
 
-  // Before the message no file is examined, so hours of rendering cost the file server nothing.
+  var observer = Observer { previous_look: Clock.monotonic() }
+  var watchdog = plan.stall.map(limits => Watchdog.new(limits, files))
+
+  // Before the message only a watchdog examines the files, and seldom, to spare the file server.
   while not Output.has_message() {
     if running.wait(look_interval) is some(ending) { return ending }
+    edit on_guard = watchdog else continue
+    written = observer.survey_again(running)
+    elapsed = observer.count_time()
+    if on_guard.has_stalled(observer.survey, written, elapsed, may_be_done: false)
+        and not Output.has_message() {
+      return running.kill(observer.survey.processes(), plan.kill_timeout, :stall)
+    }
+
+    observer.note_estimates()
   }
 
   say("the renderer says that it's done")
   var countdown = Countdown.new(plan.grace, plan.write_allowance)
-  var observer = Observer { previous_look: Clock.monotonic(), events: WriteEvents.new() }
+  var events = WriteEvents.new()
   loop {
     invariant if countdown.phase is :in_grace(_, _) { last Observer.check returned true }
     invariant if countdown.phase is :in_grace(_, bytes_left) { bytes_left <= plan.write_allowance }
@@ -157,12 +176,12 @@ fn watch(running: Renderer, plan: Plan, files: Layers) -> Ending {
     invariant not Countdown.observe returned :end_renderer
 
     if running.wait(look_interval) is some(ending) { return ending }
-    look = observer.look(running, files)
+    look = observer.look(running, files, edit events)
     match countdown.observe(look) {
       :wait => observer.note_estimates()
       :restart_grace => observer.note_activity(look.written)
       :check_layers => countdown.record_check(observer.check(running, plan, files))
-      :end_renderer => return running.kill(observer.survey.processes(), plan.kill_timeout)
+      :end_renderer => return running.kill(observer.survey.processes(), plan.kill_timeout, :hang)
     }
   }
 }
@@ -170,7 +189,6 @@ fn watch(running: Renderer, plan: Plan, files: Layers) -> Ending {
 // Gathers the evidence, and tells the log what's being waited for.
 type Observer {
   previous_look: MonotonicTime,
-  events: WriteEvents,
   survey: Survey = Survey.empty(),  // the latest one that succeeded
   uploads: Uploads = Uploads.new(),
   is_blind: Bool = false,
@@ -178,7 +196,7 @@ type Observer {
   latest_news: Text = "",
 }
 
-fn Observer.look(edit self, running: Renderer, files: Layers) -> Look {
+fn Observer.look(edit self, running: Renderer, files: Layers, edit events: WriteEvents) -> Look {
   // A look holds what has just been found in the files and in /proc.
   claim last Layers.look(looked_at, _, open_files) returned states
     and identical(looked_at, files)
@@ -206,7 +224,7 @@ fn Observer.look(edit self, running: Renderer, files: Layers) -> Look {
     and result.elapsed <= max(now - old @previous_look, 0s)
 
   written = @survey_again(running)
-  states = files.look(edit @events, @survey.open_files)
+  states = files.look(edit events, @survey.open_files)
   for at, layer in files.list() {
     if states[at] is :not_ready(problem) {
       @announce("waiting for layer {layer.name}: {problem.describe()}")
@@ -214,15 +232,15 @@ fn Observer.look(edit self, running: Renderer, files: Layers) -> Look {
     }
   }
 
-  now = Clock.monotonic()
-  gap = now - replace(edit @previous_look, now)
-  Look { layers: states, written, elapsed: counted_time(gap, Output.is_backed_up()) }
+  Look { layers: states, written, elapsed: @count_time() }
 }
 
 // A renderer isn't quiet of its own accord while its output is backed up. A long gap between looks
 // means the same, or else that the farm suspended the whole job.
-fn counted_time(gap: Duration, is_backed_up: Bool) -> Duration {
-  if is_backed_up { 0s } else { min(gap, longest_counted_gap) }
+fn Observer.count_time(edit self) -> Elapsed {
+  now = Clock.monotonic()
+  gap = now - replace(edit @previous_look, now)
+  if Output.is_backed_up() { 0s } else { min(gap, longest_counted_gap) }
 }
 
 // Returns the bytes written or sent since the previous survey, or none if that isn't known.

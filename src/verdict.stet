@@ -3,12 +3,13 @@
 pub type Outcome = finished | hung_after_success | incomplete
 
 pub type Ending =
-  | exited(Int)   // It exited by itself, with this code.
-  | crashed(Int)  // It died of this signal, which wrapup didn't send.
-  | forced        // It hung, and wrapup killed it and saw all of its processes go.
-  | survived      // It hung, and some of its processes outlasted the kill.
-  | interrupted   // wrapup itself was told to stop.
-  | lost          // Its exit status couldn't be collected.
+  | exited(Int)                  // It exited by itself, with this code.
+  | crashed(Int)                 // It died of this signal, which wrapup didn't send.
+  | forced                       // It hung, and wrapup killed it and saw all of its processes go.
+  | survived                     // It hung, and some of its processes outlasted the kill.
+  | stalled(has_survived: Bool)  // It showed no sign of life, and wrapup killed it.
+  | interrupted                  // wrapup itself was told to stop.
+  | lost                         // Its exit status couldn't be collected.
   | not_started(Text)
 
 // What the last check of one layer found.
@@ -23,11 +24,15 @@ pub fn outcome(ending: Ending, findings: [Finding]) -> Outcome {
     if finding is :failed(_) { result is :incomplete }
   }
 
+  // Nor does a render that was given up on count, since an early image passes its check too.
+  claim if ending is :stalled(_) { result is :incomplete }
+
   if findings.any(finding => finding is not :passed) { return :incomplete }
   match ending {
     :exited(0) => :finished
     :forced => :hung_after_success
-    :exited(_) | :crashed(_) | :survived | :interrupted | :lost | :not_started(_) => :incomplete
+    :exited(_) | :crashed(_) | :survived | :stalled(_) => :incomplete
+    :interrupted | :lost | :not_started(_) => :incomplete
   }
 }
 
@@ -41,6 +46,8 @@ pub fn Ending.describe(self) -> Text {
     :crashed(signal) => "the renderer died of signal {signal}"
     :forced => "the renderer hung after its work was done, and was ended"
     :survived => "the renderer hung after its work was done, and is still there after being killed"
+    :stalled(false) => "the renderer stalled, and was ended"
+    :stalled(true) => "the renderer stalled, and is still there after being killed"
     :interrupted => "wrapup was told to stop"
     :lost => "the renderer's exit status was lost"
     :not_started(why) => "the renderer didn't start: {why}"
