@@ -104,6 +104,16 @@ pub fn Countdown.record_check(edit self, all_passed: Bool) {
   @phase = if all_passed { :in_grace(@grace, @allowance) } else { :rejected(@grace) }
 }
 
+// Says that the renderer's checks are due, or its grace period is running. That includes the time
+// before the first look, when nothing is known against it.
+pub fn Countdown.may_be_done(self) -> Bool {
+  match @phase {
+    :unchecked => @layers.all(state => state is :ready(_, _))
+    :rejected(_) => false
+    :in_grace(_, _) => true
+  }
+}
+
 spec fn is_undisturbed(earlier: [State], look: Look) -> Bool {
   look.layers == earlier and every state in look.layers { state is :ready(_, _) }
 }

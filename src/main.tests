@@ -829,11 +829,13 @@ fn start_stall(message: Str = "99%", options: Str = "") -> HostProcess {
   start_hang(message, "--stall 9s {options}")
 }
 
-// A look may pass before a sign is seen, and two after the period. A layer's change may also wait
-// for a ninth of the period.
+const look = 270ms  // the interval, and two waits for inotify
+
+// A look may pass before a sign is seen, and two after the period. The message and a check each
+// take one more, and before the message a layer's change may wait for a ninth of the period.
 fn expect_given_up_after(time: Duration, latest_sight: Duration = 0s) {
   expect_left_alone(time)
-  pass_time(latest_sight + 800ms)
+  pass_time(latest_sight + look * 3)
   expect was_killed()
 }
 
@@ -951,5 +953,79 @@ test "an hour for which the machine was paused takes a second at most from the s
     _ = start_stall()
     main_host().pause(1h)
     expect_given_up_after(1h + 7s)
+  })
+}
+
+test "a hang with a message and a bad layer stalls, however often its check is tried again" {
+  flaw = each<Flaw>(:missing, :empty, :left_over, :damaged)
+  sim.set_max_delay(0ms)  // Otherwise the checks take time, which doesn't count.
+  on_farm(() => {
+    Exec.register("/bin/sh", Script {})
+    if flaw is :left_over { write_file("depth.exr", "depth") }
+    wrapup = start_stall("DONE", "--grace 1ms")
+    write_flawed_layers(flaw)
+    expect_given_up_after(9s, latest_sight: look)
+    on_host(() => fake_proc.remove_process(renderer_pid))
+    expect wrapup.wait_for_exit(5s) == 1
+    expect wrapup.stderr().lines().last_items(2) == [
+      "wrapup: layer depth: {flaw.why}",
+      "wrapup: incomplete: the renderer stalled, and was ended",
+    ]
+    if flaw is :damaged { expect Exec.calls.size > 50 }
+  })
+}
+
+test "time spent in a check that fails doesn't count toward the stall period" {
+  on_farm(() => {
+    Exec.register("/bin/sh", Script { code: 1, steps: [:sleep(10s)] })
+    _ = start_stall("DONE", "--grace 4s")
+    write_layers()
+    expect_given_up_after(9s + 10s * 3, latest_sight: look)
+  })
+}
+
+test "the first completion message restarts the stall period, and a second doesn't" {
+  on_farm(() => {
+    on_host(() => fake_proc.add_process(renderer_pid, tracker))
+    steps: List<ScriptStep> = [
+      :sleep(9.1s),
+      :stdout("DONE"),
+      :sleep(5s),
+      :stderr("DONE"),
+      :sleep(1h),
+    ]
+    _ = start_render(Script { steps }, "--stall 9s")
+    expect_given_up_after(17.1s, latest_sight: look)
+  })
+}
+
+test "a renderer that's done gets its checks and its grace period, however short --stall is" {
+  state = each("S", "T")
+  on_farm(() => {
+    on_host(() => fake_proc.add_process(renderer_pid, tracker))
+    Exec.register("render", Script { steps: [:stdout("DONE"), :sleep(1h)] })
+    wrapup = start_command("{job} --grace 20s --stall 1ms --cpu-allowance 0s render")
+    pass_time(100ms)
+    write_layers()
+    expect_left_alone(10s)
+
+    // Computing and reading don't restart the grace period.
+    set_renderer_status(state, ticks: 500)
+    on_host(() => fake_proc.set_read(renderer_pid, 5_000_000))
+    expect_left_alone(12s)
+    pass_time(1s)
+    expect was_killed()
+    on_host(() => fake_proc.remove_process(renderer_pid))
+    expect wrapup.wait_for_exit(5s) == 0
+  })
+}
+
+test "when a grace period is voided, the stall period starts in full" {
+  on_farm(() => {
+    _ = start_stall("DONE")
+    write_layers()
+    expect_left_alone(15s)
+    on_host(() => fake_proc.open_file(renderer_pid, 5, "depth.exr", true))
+    expect_given_up_after(9s)
   })
 }

@@ -4,7 +4,7 @@ import tasks
 import unix
 import ./checker { Checker }
 import ./countdown { Countdown, Elapsed, Look }
-import ./layers { Layers }
+import ./layers { Layers, State }
 import ./messages { Finder }
 import ./processes { Survey }
 import ./relay { Output, Progress }
@@ -177,8 +177,22 @@ fn watch(running: Renderer, plan: Plan, files: Layers) -> Ending {
 
     if running.wait(look_interval) is some(ending) { return ending }
     look = observer.look(running, files, edit events)
-    match countdown.observe(look) {
-      :wait => observer.note_estimates()
+    was_done = countdown.may_be_done()
+    step = countdown.observe(look)
+
+    // So the message starts a stall period in full, and so does the look that voids a grace period.
+    may_be_done = was_done or countdown.may_be_done()
+    if step is not :end_renderer
+        and edit watchdog is some(on_guard)
+        and on_guard.has_stalled(observer.survey, look.written, look.elapsed, may_be_done) {
+      return running.kill(observer.survey.processes(), plan.kill_timeout, :stall)
+    }
+
+    match step {
+      :wait => {
+        observer.note_unready_layer(files, look.layers)
+        observer.note_estimates()
+      }
       :restart_grace => observer.note_activity(look.written)
       :check_layers => countdown.record_check(observer.check(running, plan, files))
       :end_renderer => return running.kill(observer.survey.processes(), plan.kill_timeout, :hang)
@@ -214,9 +228,7 @@ fn Observer.look(edit self, running: Renderer, files: Layers, edit events: Write
   claim Uploads.count.calls.size <= 1  // A second count would lose the first one's bytes.
 
   // One that could lead to the kill isn't held up by the log.
-  claim if result.written is not none and result.layers.all(state => state is :ready(_, _)) {
-    Log.line never called
-  }
+  claim if result.written is not none { Log.line never called }
 
   // It never counts more time than the clock shows since the previous one.
   claim last Clock.monotonic returned now
@@ -225,13 +237,6 @@ fn Observer.look(edit self, running: Renderer, files: Layers, edit events: Write
 
   written = @survey_again(running)
   states = files.look(edit events, @survey.open_files)
-  for at, layer in files.list() {
-    if states[at] is :not_ready(problem) {
-      @announce("waiting for layer {layer.name}: {problem.describe()}")
-      break
-    }
-  }
-
   Look { layers: states, written, elapsed: @count_time() }
 }
 
@@ -262,6 +267,15 @@ fn Observer.survey_again(edit self, running: Renderer) -> Size? {
   written = try @survey.written_since(earlier)
   elsewhere = try Size.of((try @survey.stored_since(earlier)) + relayed)
   uploads.add_to_writes(try sent, written, elsewhere)
+}
+
+fn Observer.note_unready_layer(edit self, files: Layers, states: [State]) {
+  for at, layer in files.list() {
+    if states[at] is :not_ready(problem) {
+      @announce("waiting for layer {layer.name}: {problem.describe()}")
+      break
+    }
+  }
 }
 
 fn Observer.note_estimates(edit self) {

@@ -4,6 +4,7 @@ import ./countdown { Elapsed }
 import ./layers { Changes, Layers }
 import ./meter { Meter }
 import ./processes { Survey }
+import ./relay { Output }
 import ./renderer
 import ./stall { LayerNews, Limits, Signs, Stall }
 
@@ -41,7 +42,8 @@ pub fn Watchdog.has_stalled(
   @stall.observe(signs) and not renderer.are_gone(survey.processes())
 }
 
+// After the message, each look examines the files anyway.
 fn Watchdog.layer_news(edit self, survey: Survey) -> LayerNews {
-  if not @stall.needs_layers() { return :not_examined }
+  if not Output.has_message() and not @stall.needs_layers() { return :not_examined }
   if @changes.examine(survey.open_files) { :changed } else { :unchanged }
 }
