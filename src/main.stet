@@ -21,6 +21,7 @@ data Options {
   write_allowance: Size = 1048576,  // what it may write elsewhere in that time and still be quiet
   stall: Period?,  // give up on a render that shows no sign of life for this long
   cpu_allowance: Allowance?,  // the processor time that a stalled one may use (default: stall / 20)
+  progress: List<NotBlank>,  // text that's a sign of life each time that the renderer prints it
   check_timeout: Period = 5m,  // the time limit for checking one layer
   kill_timeout: Period = 5m,  // how long to wait for a killed renderer to go
   terminal: Bool,  // send the renderer's output through a terminal, so that it isn't buffered
@@ -30,13 +31,15 @@ data Options {
 }
   where layer.size > 0, "--layer is needed",
     done.size > 0, "--done is needed",
-    cpu_allowance is none or stall is not none, "--cpu-allowance needs --stall"
+    cpu_allowance is none or stall is not none, "--cpu-allowance needs --stall",
+    progress.is_empty() or stall is not none, "--progress needs --stall"
 
 Options is cli.Cli {
   layer as "--layer NAME=FILE"
   done as "--done TEXT"
   check as "--check COMMAND"
   write_allowance as "--write-allowance BYTES"
+  progress as "--progress TEXT"
   renderer as "RENDERER"
   arguments as "ARGUMENT"
 }
@@ -53,6 +56,7 @@ fn Options.plan(self) -> Plan {
       on_terminal: @terminal,
     },
     messages: @done.map(message => system.raw_name_bytes(message)),
+    progress: @progress.map(text => system.raw_name_bytes(text)),
     checker: Checker { command: @check, timeout: @check_timeout },
     grace: @grace,
     write_allowance: @write_allowance,

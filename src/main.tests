@@ -131,6 +131,8 @@ test "a wrong command line starts nothing" {
     "{job} --stall 0s render",
     "{job} --stall 1m --cpu-allowance=-1s render",
     "{job} --cpu-allowance 0s render",
+    "{job} --progress tile render",
+    "{job} --stall 1m --progress= render",
   )
   on_farm(() => {
     expect run_command(line).exit_code == 2
@@ -835,7 +837,7 @@ const look = 270ms  // the interval, and two waits for inotify
 // take one more, and before the message a layer's change may wait for a ninth of the period.
 fn expect_given_up_after(time: Duration, latest_sight: Duration = 0s) {
   expect_left_alone(time)
-  pass_time(latest_sight + look * 3)
+  pass_time(latest_sight + look * 3 + 10ms)  // The last look also waits for the relay.
   expect was_killed()
 }
 
@@ -1027,5 +1029,38 @@ test "when a grace period is voided, the stall period starts in full" {
     expect_left_alone(15s)
     on_host(() => fake_proc.open_file(renderer_pid, 5, "depth.exr", true))
     expect_given_up_after(9s)
+  })
+}
+
+test "every progress text restarts the stall period, on either stream, and other output doesn't" {
+  first_words = each("99%", "DONE")
+  on_farm(() => {
+    on_host(() => fake_proc.add_process(renderer_pid, tracker))
+    var steps: List<ScriptStep> = [:stdout(first_words)]
+    for step in [
+      ScriptStep.stdout("tile"),
+      :stderr("pass"),
+      :stdout("tile ti"),
+      :stdout("le"),
+      :stdout("!"),
+    ] {
+      steps.extend([:sleep(6s), step])
+    }
+
+    _ = start_render(
+      Script { steps: steps + [:sleep(1h)] },
+      "--stall 9s --progress tile --progress pass",
+    )
+    expect_given_up_after(23s + 9s)
+  })
+}
+
+test "a progress text doesn't restart the grace period" {
+  on_farm(() => {
+    on_host(() => fake_proc.add_process(renderer_pid, tracker))
+    steps: List<ScriptStep> = [:stdout("DONE"), :sleep(15s), :stdout("tile"), :sleep(1h)]
+    wrapup = start_render(Script { steps }, "--grace 20s --stall 9s --progress tile")
+    write_layers()
+    expect_success_after_grace(wrapup)
   })
 }

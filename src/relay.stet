@@ -1,4 +1,5 @@
-// Passes the renderer's output on unchanged, and looks in it for a completion message.
+// Passes the renderer's output on unchanged, and looks in it for messages of completion and
+// progress.
 import exec
 import io
 import net { ConnId }
@@ -11,19 +12,30 @@ import ./report { say }
 pub shared port Output = Progress {
   has_message,
   note_message,
+  note_progress,
+  take_progress,
   is_backed_up,
   take_relayed,
   begin_write,
   end_write,
 }
 
-pub type Progress { was_message_seen: Bool = false, writes_under_way: Int = 0, relayed: Size = 0 }
+pub type Progress {
+  was_message_seen: Bool = false,
+  was_progress_seen: Bool = false,
+  writes_under_way: Int = 0,
+  relayed: Size = 0,
+}
 
 pub fn Progress.new() -> Progress { Progress {} }
 
 fn Progress.has_message(self) -> Bool { @was_message_seen }
 fn Progress.note_message(edit self) { @was_message_seen = true }
 fn Progress.is_backed_up(self) -> Bool { @writes_under_way > 0 }
+fn Progress.note_progress(edit self) { @was_progress_seen = true }
+
+// Returns whether a progress text was printed since the previous call.
+fn Progress.take_progress(edit self) -> Bool { replace(edit @was_progress_seen, false) }
 
 // Returns the bytes of output since the previous call.
 fn Progress.take_relayed(edit self) -> Size { replace(edit @relayed, 0) }
@@ -46,10 +58,11 @@ pub fn open_stderr() -> Destination {
 const piece_bytes = 65536
 
 // Relays until the stream ends. If the task is canceled, it still relays what has already arrived.
-pub fn run(source: ConnId, destination: Destination, take finder: Finder) {
+pub fn run(source: ConnId, destination: Destination, take done: Finder, take progress: Finder) {
   var has_warned = false
   while next_piece(source) is some(piece) {
-    if not Output.has_message() and finder.feed(piece) { Output.note_message() }
+    if not Output.has_message() and done.feed(piece) { Output.note_message() }
+    if progress.feed(piece) { Output.note_progress() }
 
     // Losing the log mustn't cost the frame, so the stream is read to its end whatever happens.
     Output.begin_write(piece.size)

@@ -19,6 +19,7 @@ import ./write_events { WriteEvents }
 pub data Plan {
   launch: Launch,
   messages: List<List<u8>>,
+  progress: List<List<u8>>,
   checker: Checker,
   grace: Duration,
   write_allowance: Size,
@@ -65,17 +66,19 @@ fn relaying(running: Renderer, plan: Plan, work: fn() -> Ending) -> Ending {
       ending
     },
     () => tasks.uncanceled(forever, () => {
-      tasks.cancel_on_wake(work_is_over, () => relay_both(running, plan.messages))
+      tasks.cancel_on_wake(work_is_over, () => relay_both(running, plan))
     }),
   )
 
   ending
 }
 
-fn relay_both(running: Renderer, messages: [List<u8>]) {
+fn relay_both(running: Renderer, plan: Plan) {
+  done = Finder.new(plan.messages)
+  progress = Finder.new(plan.progress)
   _ = tasks.all(
-    () => relay.run(running.stdout.id(), :stdout, Finder.new(messages)),
-    () => relay.run(running.stderr.id(), relay.open_stderr(), Finder.new(messages)),
+    () => relay.run(running.stdout.id(), :stdout, done, progress),
+    () => relay.run(running.stderr.id(), relay.open_stderr(), done, progress),
   )
 }
 

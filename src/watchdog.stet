@@ -29,11 +29,15 @@ pub fn Watchdog.has_stalled(
 ) -> Bool {
   // Nothing shows when a stop began or ended, so neither of the gaps around it counts.
   is_paused = replace(edit @was_stopped, survey.is_stopped) or survey.is_stopped
+  layer_news = @layer_news(survey)
+
+  // Reading files holds up the relay, so it gets a turn to find what was printed meanwhile.
+  if @stall.has_run_out() { _ = tasks.sleep(10ms) }
   signs = Signs {
-    layers: @layer_news(survey),
+    layers: layer_news,
     written,
     usage: @meter.advance(survey),
-    has_printed_progress: false,
+    has_printed_progress: Output.take_progress(),
     may_be_done,
     elapsed: if is_paused { 0s } else { elapsed },
   }
