@@ -24,6 +24,7 @@ pub fn add_process(pid: Int, parent: Int) {
   io.make_folders("/proc/{pid}/fd")
   io.make_folders("/proc/{pid}/fdinfo")
   io.save("/proc/{pid}/maps", "")
+  io.save("/proc/{pid}/mountinfo", "32 1 254:0 / / rw - ext4 /dev/vda rw\n")
   set_written(pid, 0)
   set_own_reads(pid, 0)
   set_status(pid, stat_line(parent))
@@ -53,8 +54,11 @@ fn reads(by_calls: Int, from_storage: Int) -> Text {
   "rchar: {by_calls}\nwchar: 0\nread_bytes: {from_storage}\nwrite_bytes: 0\n"
 }
 
-pub fn open_file(pid: Int, descriptor: Int, name: Str, is_writable: Bool) {
-  io.save("/proc/{pid}/fdinfo/{descriptor}", "flags:\t010000{if is_writable { 1 } else { 0 }}\n")
+pub fn open_file(pid: Int, descriptor: Int, name: Str, is_writable: Bool, mount: Int = 32) {
+  io.save(
+    "/proc/{pid}/fdinfo/{descriptor}",
+    "flags:\t010000{if is_writable { 1 } else { 0 }}\nmnt_id:\t{mount}\n",
+  )
   file_details.make_symlink(system.any_path("/here/{name}"), "/proc/{pid}/fd/{descriptor}")
 }
 

@@ -20,7 +20,7 @@ pub fn hold(pid: Int, port: Int) {
     io.rename("/here/listener", "/here/socket{port}")
   }
 
-  fake_proc.open_file(pid, port, "socket{port}", true)
+  fake_proc.open_file(pid, port, "socket{port}", true, mount: 14)
 }
 
 fn Socket.inode(self) -> Int {

@@ -1064,3 +1064,17 @@ test "a progress text doesn't restart the grace period" {
     expect_success_after_grace(wrapup)
   })
 }
+
+test "an upload before the message restarts the stall period if it's over the allowance" {
+  delivered = each(5, 6)
+  sim.set_max_delay(0ms)  // Otherwise ss makes each look longer.
+  on_farm(() => {
+    Exec.register("ss", Script {})
+    for pid in family[1..] { on_host(() => fake_proc.add_process(pid, renderer_pid)) }
+    _ = start_stall(options: "--write-allowance 5")
+    pass_time(4s)
+    on_host(() => fake_tcp.hold(renderer_pid, 70))
+    show_sockets([Socket { port: 70, delivered }])
+    expect_given_up_after(if delivered > 5 { 9s } else { 4s })
+  })
+}

@@ -62,10 +62,26 @@ pub fn parse_counters(text: [u8]) -> Counters? {
   }
 }
 
-// Reads /proc/PID/fdinfo/FD.
-pub fn parse_is_writable(text: [u8]) -> Bool? {
+// The parts of /proc/PID/fdinfo/FD that matter here. Before Linux 3.15 it has no mount.
+pub data Descriptor { is_writable: Bool, mount: Int? }
+
+pub fn parse_descriptor(text: [u8]) -> Descriptor? {
+  Descriptor { is_writable: try parse_is_writable(text), mount: number_after("mnt_id:", text, 10) }
+}
+
+fn parse_is_writable(text: [u8]) -> Bool? {
   access_mode = (try number_after("flags:", text, 8)) & 3
   access_mode != 0
+}
+
+// Reads /proc/PID/mountinfo.
+pub fn parse_mount_ids(text: [u8]) -> List<Int>? {
+  var ids = List<Int>()
+  for line in text.split('\n') {
+    if not line.is_empty() { ids.push(try line.cut(' ').0.to_int()) }
+  }
+
+  ids
 }
 
 // Reads /proc/PID/maps, and returns the inodes of the files that can be changed through a mapping.

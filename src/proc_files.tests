@@ -36,6 +36,9 @@ expect parse_is_writable("pos:\t0\nflags:\t0100001\nmnt_id:\t32\n") == true
 expect parse_is_writable("pos:\t0\nflags:\t02100002\n") == true
 expect parse_is_writable("pos:\t9\nflags:\t02100000\n") == false
 expect parse_is_writable("") is none
+expect parse_descriptor("flags:\t01\nmnt_id:\t32\n") == Descriptor { is_writable: true, mount: 32 }
+expect parse_descriptor("flags:\t01\n") == Descriptor { is_writable: true, mount: none }
+expect parse_mount_ids("26 32 0:5 / /proc rw\n32 1 8:0 / / rw\n") == [26, 32]
 
 test "only a shared, writable mapping can change a file" {
   maps = """
@@ -65,5 +68,5 @@ expect parse_tcp_table("sl\n0: nonsense\n") is none
 
 test "no text makes a parser panic" (text: List<u8>) {
   _ = (parse_status(text), parse_counters(text), parse_tcp_table(text))
-  _ = (parse_is_writable(text), parse_writable_mappings(text))
+  _ = (parse_descriptor(text), parse_mount_ids(text), parse_writable_mappings(text))
 }

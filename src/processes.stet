@@ -21,10 +21,14 @@ pub data Member { status: Status, counters: Counters? }
 
 // A renderer's processes at one moment.
 pub type Survey {
+  // If not, `open_files` leaves out all that are on a disk.
+  pub readonly examines_files: Bool = true,
   pub readonly open_files: OpenFiles = OpenFiles {},
   pub readonly sockets: Set<Int> = Set(),  // the inodes of those that they hold, of any kind
   // One thread in each of their network namespaces. A kernel that has none has just one network.
   networks: Map<Int?, Int> = Map(),
+  spared_mounts: Set<Int> = Set(),
+  mount_namespaces: Set<Int?> = Set(),  // those whose mounts have been spared
   living: List<ProcessId> = [],
   pub readonly is_stopped: Bool = false,  // whether a signal has stopped any of them
   // These include the zombies' and the tracker's, which hold what finished helpers did.
@@ -38,9 +42,9 @@ pub fn Survey.empty() -> Survey { Survey {} }
 
 // Surveys everything below the parent of `first`. That parent is the runtime's tracker, which
 // adopts the renderer's orphans and has no other children.
-pub fn Survey.of(first: Int) -> Survey {
+pub fn Survey.of(first: Int, examines_files: Bool = true) -> Survey {
   root = status(first) else fail io.Error { path: "/proc/{first}", reason: :missing }
-  var survey = Survey {}
+  var survey = Survey { examines_files }
   for (pid, found) in descendants(root.parent) {
     process = ProcessId { pid, start_time: found.start_time }
     survey.statuses[pid] = found
@@ -189,20 +193,35 @@ fn Survey.add(edit self, process: ProcessId) {
   // it.
   (thread, its_status) = running_thread(process.pid) else return
   if its_status.is_stopped { @is_stopped = true }
+  if not @examines_files { @spare_mounts(thread) }
   for descriptor in numbers_in("/proc/{thread}/fd") {
     // It was closed.
     @add_descriptor(thread, descriptor) catch io.Error { reason: :missing, .. } {}
   }
 
-  mapped = parsed("/proc/{thread}/maps", proc_files.parse_writable_mappings)
-  @open_files.by_mapping.extend(mapped)
+  if @examines_files {
+    mapped = parsed("/proc/{thread}/maps", proc_files.parse_writable_mappings)
+    @open_files.by_mapping.extend(mapped)
+  }
 
-  namespace: Path = "/proc/{thread}/ns/net"
-  network = file_details.metadata(namespace.any_links(), true)?.inode
+  network = namespace_of(thread, "net")
   if not @networks.has(network) { @networks[network] = thread }
 
   // This comes last, so that it fails if the thread went away while the rest was being read.
   @counters[process] = counters_of(thread)
+}
+
+// Examining an open file can reach a file server. Sockets aren't on any mount that's listed.
+fn Survey.spare_mounts(edit self, thread: Int) {
+  namespace = namespace_of(thread, "mnt")
+  if @mount_namespaces.has(namespace) { return }
+  @spared_mounts.extend(parsed("/proc/{thread}/mountinfo", proc_files.parse_mount_ids))
+  @mount_namespaces.add(namespace)
+}
+
+fn namespace_of(thread: Int, kind: Str) -> Int? {
+  link: Path = "/proc/{thread}/ns/{kind}"
+  file_details.metadata(link.any_links(), true)?.inode
 }
 
 fn counters_of(pid: Int) -> Counters { parsed("/proc/{pid}/io", proc_files.parse_counters) }
@@ -218,7 +237,8 @@ fn running_thread(pid: Int) -> (Int, Status)? {
 }
 
 fn Survey.add_descriptor(edit self, thread: Int, descriptor: Int) {
-  if not parsed("/proc/{thread}/fdinfo/{descriptor}", proc_files.parse_is_writable) { return }
+  info = parsed("/proc/{thread}/fdinfo/{descriptor}", proc_files.parse_descriptor)
+  if not info.is_writable or (info.mount is some(mount) and @spared_mounts.has(mount)) { return }
   link: Path = "/proc/{thread}/fd/{descriptor}"
   file = file_details.metadata(link.any_links(), true) else return
   @open_files.by_descriptor.add((file.device, file.inode))

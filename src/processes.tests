@@ -141,3 +141,12 @@ test "a process whose first thread has exited is stopped if its other threads ar
   set_status(15, stat_line(1, "T"))
   expect Survey.of(11).is_stopped
 }
+
+test "a survey can leave the open files alone" {
+  add_family()
+  io.save("./written", "x")
+  open_file(12, 3, "written", true)
+  file = io.stat("./written") else panic("it was just saved")
+  survey = Survey.of(11, examines_files: false)
+  expect not survey.open_files.has(file.device, file.inode)
+}

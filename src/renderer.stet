@@ -122,7 +122,9 @@ pub fn Renderer.wait_for_end_or_failure(self, look_interval: Duration) {
   }
 }
 
-pub fn Renderer.survey(self) -> Survey { Survey.of(Exec.pid(@child)) }
+pub fn Renderer.survey(self, examines_files: Bool) -> Survey {
+  Survey.of(Exec.pid(@child), examines_files)
+}
 
 // Stops a renderer whose work is no longer wanted.
 pub fn Renderer.stop(self) { _ = exec.stop(@child, :term, time_to_stop) }

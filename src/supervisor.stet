@@ -157,7 +157,7 @@ fn watch(running: Renderer, plan: Plan, files: Layers) -> Ending {
   while not Output.has_message() {
     if running.wait(look_interval) is some(ending) { return ending }
     edit on_guard = watchdog else continue
-    written = observer.survey_again(running)
+    written = observer.survey_again(running, examines_files: on_guard.stall.needs_layers())
     elapsed = observer.count_time()
     if on_guard.has_stalled(observer.survey, written, elapsed, may_be_done: false)
         and not Output.has_message() {
@@ -238,7 +238,7 @@ fn Observer.look(edit self, running: Renderer, files: Layers, edit events: Write
     and now == @previous_look
     and result.elapsed <= max(now - old @previous_look, 0s)
 
-  written = @survey_again(running)
+  written = @survey_again(running, examines_files: true)
   states = files.look(edit events, @survey.open_files)
   Look { layers: states, written, elapsed: @count_time() }
 }
@@ -252,9 +252,9 @@ fn Observer.count_time(edit self) -> Elapsed {
 }
 
 // Returns the bytes written or sent since the previous survey, or none if that isn't known.
-fn Observer.survey_again(edit self, running: Renderer) -> Size? {
+fn Observer.survey_again(edit self, running: Renderer, examines_files: Bool) -> Size? {
   (survey, relayed, sent) = {
-    found = running.survey()
+    found = running.survey(examines_files)
     (found, Output.take_relayed(), @uploads.count(found))
   } catch e {
     if not @is_blind {

@@ -19,7 +19,8 @@ pub fn Watchdog.new(limits: Limits, files: Layers) -> Watchdog {
   Watchdog { stall: Stall.new(limits), changes: Changes.new(files) }
 }
 
-// Takes what one look found, and returns whether to give up on the render.
+// Takes what one look found, and returns whether to give up on the render. If `written` is none,
+// the survey may be an earlier look's.
 pub fn Watchdog.has_stalled(
   edit self,
   survey: Survey,
@@ -29,7 +30,7 @@ pub fn Watchdog.has_stalled(
 ) -> Bool {
   // Nothing shows when a stop began or ended, so neither of the gaps around it counts.
   is_paused = replace(edit @was_stopped, survey.is_stopped) or survey.is_stopped
-  layer_news = @layer_news(survey)
+  layer_news = if written is none { :not_examined } else { @layer_news(survey) }
 
   // Reading files holds up the relay, so it gets a turn to find what was printed meanwhile.
   if @stall.has_run_out() { _ = tasks.sleep(10ms) }
@@ -46,8 +47,7 @@ pub fn Watchdog.has_stalled(
   @stall.observe(signs) and not renderer.are_gone(survey.processes())
 }
 
-// After the message, each look examines the files anyway.
 fn Watchdog.layer_news(edit self, survey: Survey) -> LayerNews {
-  if not Output.has_message() and not @stall.needs_layers() { return :not_examined }
+  if not survey.examines_files { return :not_examined }
   if @changes.examine(survey.open_files) { :changed } else { :unchanged }
 }
