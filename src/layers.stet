@@ -136,7 +136,7 @@ pub fn Changes.new(files: Layers) -> Changes {
 
 // Returns whether a file was written, replaced, created, removed or closed since the previous call.
 pub fn Changes.examine(edit self, open_files: OpenFiles) -> Bool {
-  @events.collect()
+  @events.catch_up()
   var has_changed = false
   for edit was in @latest {
     now = sight(was.path, @events, open_files)

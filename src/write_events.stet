@@ -11,13 +11,25 @@ pub fn WriteEvents.new() -> WriteEvents {
 }
 
 // Takes in the events that have arrived.
-pub fn WriteEvents.collect(edit self) {
-  watcher = @watcher?.id() else return
-  :ok(changes) = tasks.limit_waits(10ms, () => Watch.read(watcher)) else return
+pub fn WriteEvents.collect(edit self) { _ = @collect_batch() }
+
+// Takes in a backlog too, which would otherwise pass for later writes. The time limit is for a
+// writer that never pauses.
+pub fn WriteEvents.catch_up(edit self) {
+  deadline = Clock.monotonic() + 100ms
+  while @collect_batch() and Clock.monotonic() < deadline {}
+}
+
+// Returns whether there were any events.
+fn WriteEvents.collect_batch(edit self) -> Bool {
+  watcher = @watcher?.id() else return false
+  :ok(changes) = tasks.limit_waits(10ms, () => Watch.read(watcher)) else return false
   for change in changes {
     if change.kind is :written { @by_watch.increment(change.id) }
     if change.kind is :events_lost { @overflows += 1 }
   }
+
+  true
 }
 
 // Returns a number that grows whenever the file that's now at `path` may have been written. The

@@ -47,3 +47,11 @@ expect_gone() {
     [ ! -e "/proc/$pid" ] || die "process $pid is still there"
   done
 }
+
+expect_stalled() {
+  expect_outcome 1 incomplete
+  expect_text err 'incomplete: the renderer stalled, and was ended'
+}
+
+# Tests that the renderer printed just these lines.
+expect_output() { printf '%s\n' "$@" | cmp -s - out || die "it printed: $(cat out)"; }

@@ -52,6 +52,11 @@ piped --grace 2s sh -c 'echo END > a; echo DONE; sleep 1
 code=$(cat code)
 expect_outcome 0 finished
 
+begin "a renderer that's held up by the reader hasn't stalled"
+piped --stall 1s sh -c 'seq 100000; echo END > a' 2> err | { sleep 4; cat > out; }
+code=$(cat code)
+expect_outcome 0 finished
+
 begin "a hang whose log has no reader"
 piped --grace 1s --report err sh -c 'sleep 1; echo END > a; echo DONE; sleep 50' 2>&1 | true
 [ "$(cat code)" = 0 ] || die "it exited with $(cat code)"

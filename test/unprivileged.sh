@@ -60,6 +60,23 @@ wrapup --grace 2s sh -c "
 expect_ended_after_work
 expect_text err "a helper's writes can't be counted"
 
+begin "a stall, with helpers that come and go"
+wrapup --stall 2s sh -c 'setsid sleep 50 & echo $! $$ > pids; while :; do sleep 0.3; done'
+expect_stalled
+expect_gone
+
+begin "a stall that only begins once the renderer allows inspection"
+wrapup --stall 1s python3 -c '
+import ctypes, time
+prctl = ctypes.CDLL(None).prctl
+prctl(4, 0, 0, 0, 0)
+time.sleep(3)
+print("survived", flush=True)
+prctl(4, 1, 0, 0, 0)
+time.sleep(50)'
+expect_stalled
+expect_output survived
+
 begin "an upload"
 play small_buffer
 expect_ended_after_work
