@@ -7,7 +7,7 @@ import sockets
 import system
 import ./checker { Checker }
 import ./layers { Layer, Layers }
-import ./renderer { Launch }
+import ./renderer { Launch, Renderer }
 import ./report { Report }
 import ./stall { Limits }
 import ./supervisor { Plan }
@@ -74,6 +74,15 @@ claim before supervisor.render(plan, files) {
     and plan.kill_timeout == options.kill_timeout
     and last Layers.new returned noted
     and identical(noted, files)
+}
+
+claim before supervisor.render(plan, _) {
+  last cli.read<Options> returned options and match plan.stall {
+    some(limits) => options.stall == limits.period
+      and limits.bytes == options.write_allowance
+      and limits.cpu == (options.cpu_allowance else (limits.period / 20))
+    none => options.stall is none
+  }
 }
 
 claim before Layers.new(given) {
@@ -170,6 +179,9 @@ fn main() -> u8 {
         is_saved(summary, options) and result == if summary.outcome is :incomplete { 1 } else { 0 }
       }
   }
+
+  // A render that's given up on is never a success.
+  claim if Renderer.kill(cause: :stall) called { result != 0 }
 
   // Even if nothing starts, an earlier attempt's report is only left if it can't be replaced.
   claim io.save called

@@ -154,6 +154,7 @@ pub fn Renderer.kill(self, known: [ProcessId], patience: Duration, cause: Cause)
   // Nor is a stall ever taken for a hang, or a hang for a stall.
   claim if succeeds and result is :forced | :survived { cause is :hang }
   claim if succeeds and result is :stalled(_) { cause is :stall }
+  claim if succeeds { result != :exited(0) }
 
   claim before Renderer.first_is_dead(_) { Exec.signal never called }
   claim before Exec.signal(_, signal, whole_group) { signal is :kill and whole_group }

@@ -10,7 +10,7 @@ import ./processes { Survey }
 import ./relay { Output, Progress }
 import ./renderer { Interrupted, Launch, NotStarted, Renderer }
 import ./report { say }
-import ./stall { Limits }
+import ./stall { Limits, Stall }
 import ./uploads { Uploads }
 import ./verdict { Ending }
 import ./watchdog { Watchdog }
@@ -25,7 +25,7 @@ pub data Plan {
   write_allowance: Size,
   kill_timeout: Duration,
   stall: Limits?,
-}
+} where stall is none or stall?.bytes == write_allowance
 
 const look_interval = 250ms
 const longest_counted_gap = 1s
@@ -33,6 +33,11 @@ const longest_counted_gap = 1s
 pub fn render(plan: Plan, files: Layers) -> Ending {
   claim if result is :forced { Renderer.kill returned :forced }
   claim if result is :exited(code) { last Renderer.wait returned some(:exited(code)) }
+  claim if result is :stalled(_) {
+    last Renderer.kill(cause: :stall) returned ending and ending == result
+  }
+
+  claim if Renderer.kill(cause: :stall) called { result is not :forced | :exited(0) }
   claim before watch(_, followed, watched) { followed == plan and identical(watched, files) }
 
   // Apart from `watch`, only a request to stop wrapup ends the renderer. A check only signals its
@@ -93,6 +98,36 @@ fn watch(running: Renderer, plan: Plan, files: Layers) -> Ending {
     }
   }
 
+  // It's only given up on when the stall period is over, which has the plan's limits and is given
+  // no time twice.
+  claim before Renderer.kill(_, _, _, cause) {
+    if cause is :stall { last Stall.observe returned true }
+  }
+
+  claim before Stall.observe(stall, signs) {
+    plan.stall == stall.limits
+      and last Observer.count_time returned elapsed
+      and signs.elapsed <= elapsed
+      and Observer.count_time.calls.size == Stall.observe.calls.size + 1
+      and last Observer.survey_again returned written
+      and signs.written == written
+  }
+
+  // That never cuts short a renderer that's done. It has no message, or else it wasn't in a grace
+  // period, and has a layer that isn't ready, or none that has changed since a check failed.
+  claim before Renderer.kill(_, _, _, cause) {
+    if cause is :stall and not last Output.has_message returned false {
+      last Countdown.observe(earlier, seen) returned _
+        and earlier.phase is not :in_grace(_, _)
+        and (seen.layers.any(state => state is :not_ready(_))
+          or (seen.layers == earlier.layers
+            and earlier.phase is :rejected(_)
+            and last Observer.check returned false))
+    }
+  }
+
+  claim before Checker.check(_, _) { Output.has_message returned true }
+
   // The countdown has the plan's limits, and is given each look once, as soon as it's taken.
   claim before Countdown.observe(countdown, look) {
     (countdown.grace, countdown.allowance) == (plan.grace, plan.write_allowance)
@@ -140,8 +175,13 @@ fn watch(running: Renderer, plan: Plan, files: Layers) -> Ending {
 
   claim if succeeds and result is :forced { Renderer.kill returned :forced }
   claim if succeeds and result is :exited(code) { last Renderer.wait returned some(:exited(code)) }
+  claim if succeeds and result is :stalled(_) {
+    last Renderer.kill(cause: :stall) returned ending and ending == result
+  }
 
-  // Giving up on the renderer would also kill it, so that takes its end, the kill or a cancel.
+  claim if succeeds and Renderer.kill(cause: :stall) called { result is not :forced | :exited(0) }
+
+  // Returning would also kill the renderer, so that takes its end, the kill or a cancel.
   claim if Renderer.kill never called {
     if succeeds {
       last Renderer.wait returned some(ending) and ending == result
@@ -155,6 +195,9 @@ fn watch(running: Renderer, plan: Plan, files: Layers) -> Ending {
 
   // Before the message only a watchdog examines the files, and seldom, to spare the file server.
   while not Output.has_message() {
+    invariant watchdog?.stall.limits == plan.stall
+    invariant if watchdog is not none { Observer.count_time.calls.size == Stall.observe.calls.size }
+
     if running.wait(look_interval) is some(ending) { return ending }
     edit on_guard = watchdog else continue
     written = observer.survey_again(running, examines_files: on_guard.stall.needs_layers())
@@ -176,6 +219,9 @@ fn watch(running: Renderer, plan: Plan, files: Layers) -> Ending {
     invariant (countdown.grace, countdown.allowance) == (plan.grace, plan.write_allowance)
     invariant Observer.look.calls.size == Countdown.observe.calls.size
     invariant Observer.check.calls.size == Countdown.record_check.calls.size
+    invariant if countdown.phase is :rejected(_) { last Observer.check returned false }
+    invariant watchdog?.stall.limits == plan.stall
+    invariant if watchdog is not none { Observer.count_time.calls.size == Stall.observe.calls.size }
     invariant not Countdown.observe returned :end_renderer
 
     if running.wait(look_interval) is some(ending) { return ending }

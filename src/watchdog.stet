@@ -28,6 +28,24 @@ pub fn Watchdog.has_stalled(
   elapsed: Elapsed,
   may_be_done: Bool,
 ) -> Bool {
+  claim if result { last Stall.observe returned true }
+  claim Stall.observe.calls.size == 1 and @stall.limits == old @stall.limits
+
+  // Every sign of life that's found is passed on, and no time for which the renderer was stopped.
+  claim before Stall.observe(stall, signs) {
+    stall == old @stall
+      and (signs.written, signs.may_be_done) == (written, may_be_done)
+      and signs.elapsed == (if survey.is_stopped or old @was_stopped { 0s } else { elapsed })
+      and (signs.layers is :changed) == (Changes.examine returned true)
+      and (signs.layers is :unchanged) == (Changes.examine returned false)
+      and signs.has_printed_progress == (Output.take_progress returned true)
+      and Meter.advance.calls.size == 1
+      and last Meter.advance returned usage
+      and signs.usage == usage
+  }
+
+  claim @was_stopped == survey.is_stopped
+
   // Nothing shows when a stop began or ended, so neither of the gaps around it counts.
   is_paused = replace(edit @was_stopped, survey.is_stopped) or survey.is_stopped
   layer_news = if written is none { :not_examined } else { @layer_news(survey) }
