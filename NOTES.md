@@ -19,8 +19,8 @@ None.
    of life was seen. README.md lists the signs.
 8. A render that's given up on is never a success.
 9. `--stall` never cuts short the checks or the grace period of a renderer that's done.
-10. Until the message or the render's end, no check is run, and a renderer that keeps a processor busy
-    has its layers examined ten times per `--stall` at most.
+10. Until the message or the render's end, no check is run, and a renderer that keeps a processor
+    busy has its layers examined ten times per `--stall` at most.
 
 Where rules 3 and 6 clash, rule 3 wins, since a lost frame costs more than a held machine.
 
@@ -28,19 +28,20 @@ Where rules 3 and 6 clash, rule 3 wins, since a lost frame costs more than a hel
 - A renderer that exits with a code other than 0, or dies of a signal that wrapup didn't send, is
   incomplete even if every layer passes.
 - Without `--stall`, a hang with a bad, missing or open layer is left to the farm's time limit.
-- So may these hangs be, since rule 3 wins:
+- So may these hangs be, since rule 3 wins. `--stall` only ends the third, as incomplete:
   - Without root, one that keeps starting detached helpers. Only root may read what such a helper
     wrote just before it ended, so each ending starts the grace period again.
   - One that rewrites a tiny file more than twice a second. A write to a disk counts as at least a
     page, so that uses up the default allowance.
-  - One that maps a file on another disk with a layer's inode number, which makes the layer look open.
+  - One that maps a file on another disk with a layer's inode number, which makes the layer look
+    open.
   - One that writes to a file whose path is over 4,096 bytes long, and so can't be inspected.
 - A connection counts whoever is at the other end, even the renderer itself, and whoever sends on
   it, if the renderer shares the socket with another program. After it's closed, it counts for as
   long as its queue drains.
 - A byte that's sent by `write` counts twice if the other end only takes it after the next look.
-- `ss` is looked for on the PATH and then in /usr/sbin, and gets 10 s. A renderer that holds a socket
-  can't be inspected if its TCP tables in /proc can't be read.
+- `ss` is looked for on the PATH and then in /usr/sbin, and gets 10 s. A renderer that holds a
+  socket can't be inspected if its TCP tables in /proc can't be read.
 - A hung renderer gets SIGKILL with no SIGTERM first, since a handler might remove its output. All
   its processes get SIGSTOP just before, so that none can clean up after another's death.
 - If it's still there after `--kill-timeout`, the render is incomplete.
@@ -52,13 +53,13 @@ Where rules 3 and 6 clash, rule 3 wins, since a lost frame costs more than a hel
   its own, so suspending wrapup's group doesn't suspend it.
 - Time doesn't count toward the grace or stall period while the log's reader holds up the renderer's
   output, and a pause of wrapup itself, or a slow look, counts for a second at most.
-- A stop by a signal pauses the stall period, and doesn't restart it. A debugger's stop does neither.
-  What the renderer writes, reads or computes during a pause or a check still counts.
+- A stop by a signal pauses the stall period, and doesn't restart it. A debugger's stop does
+  neither. What the renderer writes, reads or computes during a pause or a check still counts.
 - Any change to a layer's file is a sign of life, whoever makes it, and even a `touch` or a `chmod`.
   So is closing one that was seen open for writing, even if nothing was written. Opening one isn't.
   For this, a file that can't be examined is like a missing one.
-- Once a check has failed, the renderer doesn't count as done, so a stall period that runs out before
-  the retry, or at the same look, ends it.
+- Once a check has failed, the renderer doesn't count as done, so a stall period that runs out
+  before the retry, or at the same look, ends it.
 - Layers are checked one at a time. While the renderer runs, a check that fails or times out is
   tried again when a file changes, or after a grace period. A final check gets one try. Only the
   exit code of the check's own shell counts, and whatever it leaves in the background is killed.

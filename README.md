@@ -1,7 +1,8 @@
 # wrapup
 Some renders write their last image and then hold a machine for hours while shutting down. wrapup
 runs a renderer on Linux, ends it if it hangs after its work is demonstrably done, and tells the
-farm whether the frame is good.
+farm whether the frame is good. With [`--stall`](#giving-up-on-a-stalled-render) it also gives up on
+one that hangs before that.
 
 Build it with `stet release -o out/wrapup`. This example's renderer writes a layer and then hangs:
 
@@ -15,9 +16,10 @@ read all the pixels, and mustn't change the file. Don't let it put its work in t
 the exit code of its own shell counts, so a bad layer would pass. If the renderer holds back its
 output when that isn't a terminal, as most C programs do, add `--terminal`. `--help` lists the rest.
 
-## When a renderer is ended
+## When a renderer that's done is ended
 1. It has printed a `--done` text, on either stream.
-2. Every layer's file has changed during this run, isn't empty, and isn't open or mapped for writing.
+2. Every layer's file has changed during this run, isn't empty, and isn't open or mapped for
+   writing.
 3. Every layer passes `--check`.
 4. Then `--grace` passes (2 minutes by default). Any write to a layer's file goes back to step 2.
    The period also starts again if the renderer's processes write more than `--write-allowance`
@@ -50,7 +52,8 @@ other programs send. An upload has to move more than the allowance in each grace
 default is about 9 KB a second. None of this needs root.
 
 The exact count comes from `ss`, so **install iproute2 on the farm's machines**. While a renderer
-that's done holds a connection, wrapup runs `ss` at each look. The log says so if that fails.
+that's done holds a connection, wrapup runs `ss` at each look, and with `--stall` it does so from
+the start. The log says so if that fails.
 
 Without `ss`, or for a process in another network namespace, wrapup goes by the connection's send
 queue. One that has grown since the last look counts its growth, and one that has shrunk counts all
@@ -68,20 +71,58 @@ look: one that the network keeps up with, or a steady one with a small send buff
   bytes and writes to tmpfs, a device or the renderer's own pipes counts just the larger. Writes to
   a disk and to its output do add to what's sent.
 
+## Giving up on a stalled render
+With `--stall TIME`, wrapup kills a renderer that shows no sign of life for that long, and all that
+it started, and then checks every layer. The outcome is `incomplete` even if they all pass, and the
+report has `"stalled":true`, so the farm can retry elsewhere. In every other report that's false.
+
+The period begins when the renderer starts, and again in full whenever:
+- A layer's file is written, replaced, created, removed or closed after writing.
+- The renderer's processes write and send more than `--write-allowance` bytes in the period, or read
+  more than that.
+- They use more processor time in it than `--cpu-allowance` (a twentieth of `--stall` by default).
+- They print a `--progress` text, of which there can be several, or their first `--done` text.
+- They can't be inspected, or a grace period is voided.
+
+It's paused during checks, while a signal has stopped any of the processes, and while the log's
+reader holds up their output. A renderer that's done always gets its checks and its whole grace
+period.
+
+### Choosing `--stall`
+Make it a few times the longest that a healthy render sits idle, such as while it queues for a
+licence or waits out a file server's restart. How long a frame takes doesn't matter. If the longest
+wait is 5 minutes, try `--stall 15m`. For a render on a graphics card, add `--progress` with a text
+that only appears when work gets done, and make `--stall` a few times the longest gap between two of
+those. The renderer may need `--terminal` to print them promptly. Raise `--cpu-allowance` if an idle
+renderer's polling takes more than 5% of one processor.
+
+Before the message, wrapup reads /proc four times a second, but only examines the layers after each
+ninth of a period with no sign of life, and once more before it gives up. So the ending can come a
+ninth of `--stall` late, plus about a second.
+
+### What it gets wrong
+- **A hang that spins looks alive,** and so does one that keeps reading, writing or touching a
+  layer. So does one with a helper that stays stopped, or, without root, one that keeps starting
+  detached helpers. Keep the farm's time limit for those.
+- **Work that wrapup can't see looks stalled.** That includes a graphics card's, another machine's,
+  a service's that the renderer didn't start, and a download by `recv` that stays in memory, since
+  Linux only counts `read`. The [writes that Linux doesn't show](#writes-that-linux-doesnt-show) are
+  missed here too, as are the reads and processor time of the helpers listed there.
+
 ## What's proved
 Each proof is about what wrapup saw. Whether it saw everything is in the next section.
 
 **Ending a renderer**
 - A renderer is killed as hung only after a completion message was seen, the latest round of checks
   passed every layer, the latest look found every layer ready and counted the renderer's writes, and
-  the countdown said that the grace period was over. Otherwise it's only ended if its first process
-  was seen to have failed, or the wait for it was canceled, as by SIGTERM.
-- It isn't killed as hung if that look found more than the allowance sent over TCP. A look gives the
-  countdown no less than it found sent or written, and no more than their sum.
+  the countdown said that the grace period was over. Otherwise it's only ended if it stalled, its
+  first process was seen to have failed, or the wait for it was canceled, as by SIGTERM.
+- It isn't killed as hung or stalled if that look found more than the allowance sent over TCP. A
+  look gives the countdown no less than it found sent or written, and no more than their sum.
 - An open connection with an exact count adds just what that count has grown by, whatever is queued.
   One without adds something exactly when its queue has changed.
-- wrapup logs nothing between the latest look and the kill, so its own lines can't put the kill off.
-  Each process from that look is sent SIGSTOP before any is sent SIGKILL.
+- wrapup logs nothing between the latest look and a kill for a hang, so its own lines can't put that
+  off. Each process from that look is sent SIGSTOP before any is sent SIGKILL.
 - The countdown never says that the period is over while a layer is seen to be unready or changed.
   Either one voids the checks, and the next grace period starts in full. So it does after too many
   bytes were written elsewhere, or a look that couldn't count them. Otherwise it says so exactly
@@ -91,6 +132,21 @@ Each proof is about what wrapup saw. Whether it saw everything is in the next se
 - A layer is ready only if it's a regular file, isn't empty, wasn't seen to be open for writing, and
   differs in inode, size or modified time from any that was there before the render. Two looks at it
   differ if any of those does, or its device, its changed time or its count of inotify's events.
+
+**Giving up**
+- A render is only given up on if `--stall` was given, and the looks since the last sign of life add
+  up to the whole period, and one more then found no sign and the layers unchanged. The period has
+  the `--stall` and the allowances that were given. It counts no look's time twice, and none on
+  either side of a look that found the renderer stopped.
+- The period starts again in full exactly when a look finds a changed layer, a progress text or a
+  total over its allowance, or can't count one, or the renderer may be done. That the first message
+  counts as that is only tested.
+- After the message, a renderer is never given up on in a grace period, or by the look that voids
+  one. It takes a layer that isn't ready, or layers that haven't changed since the latest check
+  failed.
+- While the renderer is watched, no check is run before the message.
+- Once a renderer has been killed for stalling, the exit code is never 0. The report only says
+  `stalled` after such a kill, and then says incomplete.
 
 **The outcome**
 - An ending is forced only if the renderer was sent SIGKILL, its first process either exited with 0
@@ -115,15 +171,19 @@ Each proof is about what wrapup saw. Whether it saw everything is in the next se
   inotify's events.
 - Finding the renderer's connections, reading their counts and queues, following one that's been
   closed, and adding those up.
-- That a renderer which is done does get ended in the end.
+- Finding the signs of life: processor time, reads, stopped processes, progress texts and changes to
+  a layer's file. So is how seldom the layers are examined, and that a check's time is left out.
+- That a renderer which is done, or has stalled, does get ended in the end, and that one which ends
+  by itself first isn't given up on.
 - Reading the command line, and running the renderer and the check with the right arguments.
 - Relaying output, the log, the report's wording and field names, and signals.
 
 src/main.tests runs the program in simulated time, and test/ runs it on real processes, which needs
-python3 and ss. One rule is checked at run time: a report has one finding for each layer.
+python3, ss and strace. Two rules are checked at run time: a report has one finding for each layer,
+and the grace and stall periods have the same allowance of bytes.
 
-It hasn't been tried with a real renderer, on NFS or as a user other than root. test/unprivileged.sh
-comes closest, as root with no capabilities. That can still open files that root owns, such as those
-in /proc of a process that's exiting. So before using wrapup on a farm, run `stet test --scripts` as
-the farm's user. Uploads were only tried on the loopback address, and another network namespace and
-a machine without IPv6 only in simulation.
+It hasn't been tried with a real renderer or graphics card, on NFS or as a user other than root.
+test/unprivileged.sh comes closest, as root with no capabilities. That can still open files that
+root owns, such as those in /proc of a process that's exiting. So before using wrapup on a farm, run
+`stet test --scripts` as the farm's user. Uploads were only tried on the loopback address, and
+another network namespace and a machine without IPv6 only in simulation.

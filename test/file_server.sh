@@ -9,7 +9,8 @@ if ! strace -o /dev/null true 2> /dev/null; then
 fi
 
 # Each examination follows the descriptor of the open layer once, and asks for the missing one once.
-# The render lasts for one stall period, and the missing one is also examined before it and twice after.
+# The render lasts for one stall period, and the missing one is also examined before it and twice
+# after.
 for allowance in 250ms 1m; do
   begin "a busy renderer with an open layer and a missing one, and an allowance of $allowance"
   strace -f -b execve -o calls "$PROGRAM" --layer beauty=open.exr --layer depth=missing.exr \
