@@ -141,9 +141,9 @@ Each proof is about what wrapup saw. Whether it saw everything is in the next se
 - The period starts again in full exactly when a look finds a changed layer, a progress text or a
   total over its allowance, or can't count one, or the renderer may be done. That the first message
   counts as that is only tested.
-- After the message, a renderer is never given up on in a grace period, or by the look that voids
-  one. It takes a layer that isn't ready, or layers that haven't changed since the latest check
-  failed.
+- Once wrapup has noticed the message, a renderer is never given up on in a grace period, or by the
+  look that voids one. It takes a layer that isn't ready, or layers that haven't changed since the
+  latest check failed. Noticing a message that comes during the last look is only tested.
 - While the renderer is watched, no check is run before the message.
 - Once a renderer has been killed for stalling, the exit code is never 0. The report only says
   `stalled` after such a kill, and then says incomplete.
