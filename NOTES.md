@@ -1,7 +1,11 @@
 # Notes
 
 ## Open questions
-None.
+- wrapup can't tell a renderer that the `--on-hang` command ended from one that ended by itself, so
+  it judges both by how they ended. A good frame is then incomplete if the command's signal kills
+  its renderer, and a stalled render has finished if that signal makes it exit with 0 and its early
+  images pass. Should the outcome be settled when the command starts instead? That would fail a
+  render that wakes up and really finishes.
 
 ## Rules that must always hold
 1. A completion message alone never gets my renderer ended. Every layer also has to be written,
@@ -21,6 +25,10 @@ None.
 9. `--stall` never cuts short the checks or the grace period of a renderer that's done.
 10. Until the message or the render's end, no check is run, and a renderer that keeps a processor
     busy has its layers examined ten times per `--stall` at most.
+11. The `--on-hang` command is only started for a renderer that's due to be ended, and before wrapup
+    has sent that renderer any signal.
+12. A command that fails or never returns doesn't cost a good frame its success, and is never waited
+    for beyond its time limit.
 
 Where rules 3 and 6 clash, rule 3 wins, since a lost frame costs more than a held machine.
 
@@ -60,6 +68,18 @@ Where rules 3 and 6 clash, rule 3 wins, since a lost frame costs more than a hel
   For this, a file that can't be examined is like a missing one.
 - Once a check has failed, the renderer doesn't count as done, so a stall period that runs out
   before the retry, or at the same look, ends it.
+- Rules 2, 3, 7 and 9 outrank ending the renderer straight after the `--on-hang` command. wrapup
+  looks again, and what happened meanwhile counts as part of the period that had run out, even if
+  the command caused it.
+- The command is run once at most for a hang, and once for a stall. Otherwise one that provokes a
+  large dump would put off the ending for good, against rule 6.
+- A stop by a signal during the command doesn't put off giving up, since a debugger that's killed
+  may leave one behind. If there was also a sign of life, it pauses the new period as usual.
+- The command is still waited for if the renderer exits or fails meanwhile, and a failed one's
+  helpers are left until then.
+- At its time limit, or on a request to stop, the command gets SIGKILL with no SIGTERM first. Time
+  for which the log's reader holds it up counts toward that limit.
+- Its failure is logged after the next look and any kill, so that a full log can't put those off.
 - Layers are checked one at a time. While the renderer runs, a check that fails or times out is
   tried again when a file changes, or after a grace period. A final check gets one try. Only the
   exit code of the check's own shell counts, and whatever it leaves in the background is killed.
