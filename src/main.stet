@@ -22,7 +22,8 @@ data Options {
   stall: Period?,  // give up on a render that shows no sign of life for this long
   cpu_allowance: Allowance?,  // the processor time that a stalled one may use (default: stall / 20)
   progress: List<NotBlank>,  // text that's a sign of life each time that the renderer prints it
-  check_timeout: Period = 5m,  // the time limit for checking one layer
+  on_hang: NotBlank?,  // a shell line to run before ending a renderer, with its process ids in $@
+  check_timeout: Period = 5m,  // the time limit for checking one layer, and for --on-hang
   kill_timeout: Period = 5m,  // how long to wait for a killed renderer to go
   terminal: Bool,  // send the renderer's output through a terminal, so that it isn't buffered
   report: cli.File?,  // where to save a report in JSON
@@ -40,6 +41,7 @@ Options is cli.Cli {
   check as "--check COMMAND"
   write_allowance as "--write-allowance BYTES"
   progress as "--progress TEXT"
+  on_hang as "--on-hang COMMAND"
   renderer as "RENDERER"
   arguments as "ARGUMENT"
 }
@@ -58,6 +60,7 @@ fn Options.plan(self) -> Plan {
     messages: @done.map(message => system.raw_name_bytes(message)),
     progress: @progress.map(text => system.raw_name_bytes(text)),
     checker: Checker { command: @check, timeout: @check_timeout },
+    on_hang: @on_hang,
     grace: @grace,
     write_allowance: @write_allowance,
     kill_timeout: @kill_timeout,

@@ -8,6 +8,7 @@ import tasks
 import unix
 import ./fake_proc
 import ./fake_tcp { Socket }
+import ./renderer { Cause }
 import server/scenarios {
   HostProcess, main_host, read_file, run_command, start_command, write_file,
 }
@@ -133,6 +134,7 @@ test "a wrong command line starts nothing" {
     "{job} --cpu-allowance 0s render",
     "{job} --progress tile render",
     "{job} --stall 1m --progress= render",
+    "{job} --on-hang= render",
   )
   on_farm(() => {
     expect run_command(line).exit_code == 2
@@ -1076,5 +1078,180 @@ test "an upload before the message restarts the stall period if it's over the al
     on_host(() => fake_tcp.hold(renderer_pid, 70))
     show_sockets([Socket { port: 70, delivered }])
     expect_given_up_after(if delivered > 5 { 9s } else { 4s })
+  })
+}
+
+// Starts a renderer that hangs, with `--on-hang trace`. `trace` is what that command does.
+fn start_traced(cause: Cause, trace: Script, options: Str = "") -> HostProcess {
+  Exec.register("/bin/sh", trace, ["trace"])
+  wrapup = start_stall(if cause is :hang { "DONE" } else { "99%" }, "--on-hang trace {options}")
+  write_layers()
+  wrapup
+}
+
+const slow_trace = Script { steps: [:sleep(30s)] }
+
+// Returns the arguments of each run of the command.
+fn traces() -> List<Text> {
+  Exec.calls.filter(call => call.has("trace")).map(call => call[5..].join(" "))
+}
+
+fn wait_for_trace() {
+  for _ in 0..300 {
+    if traces().is_empty() { pass_time(100ms) }
+  }
+
+  expect traces().size == 1
+}
+
+// Expects the kill within a second, and the outcome that it would have had with no command.
+fn expect_usual_ending(wrapup: HostProcess, cause: Cause) {
+  pass_time(1s)
+  expect was_killed()
+  on_host(() => fake_proc.remove_process(renderer_pid))
+  (code, reason) = match cause {
+    :hang => (0, "hung_after_success: the renderer hung after its work was done, and was ended")
+    :stall => (1, "incomplete: the renderer stalled, and was ended")
+  }
+
+  expect wrapup.wait_for_exit(5s) == code
+  expect wrapup.stderr().ends_with("wrapup: {reason}\n")
+}
+
+test "--on-hang is run when the period is over, and the renderer is ended once it returns" {
+  (cause, period) = each<(Cause, Duration)>((:hang, 20s), (:stall, 9s))
+  on_farm(() => {
+    wrapup = start_traced(cause, slow_trace)
+    pass_time(period)
+    expect traces().is_empty()
+    wait_for_trace()
+    expect_left_alone(29.8s)
+    expect_usual_ending(wrapup, cause)
+    expect traces() == ["{renderer_pid}"]
+  })
+}
+
+test "--on-hang gets the first process if it's alive, and then the living helpers in rising order" {
+  (state, first) = each(("S", "{renderer_pid} "), ("Z", ""))
+  cause = each(Cause.all)
+  on_farm(() => {
+    _ = start_traced(cause, slow_trace)
+    set_renderer_status(state)
+    on_host(() => {
+      for (pid, parent) in [(202, tracker), (99, 202), (201, renderer_pid), (203, 202), (300, 1)] {
+        fake_proc.add_process(pid, parent)
+      }
+
+      fake_proc.set_status(203, fake_proc.stat_line(202, "Z"))
+    })
+
+    wait_for_trace()
+    expect traces() == ["{first}99 201 202"]
+  })
+}
+
+test "--on-hang isn't run for a renderer that exits" {
+  code = each(0, 7)
+  on_farm(() => {
+    on_host(() => fake_proc.add_process(renderer_pid, tracker))
+    script = Script { code, steps: [:stdout("DONE"), :sleep(15s)] }
+    wrapup = start_render(script, "--grace 20s --on-hang trace")
+    write_layers()
+    expect wrapup.wait_for_exit(1m) == min(code, 1)
+    expect traces().is_empty()
+  })
+}
+
+test "--on-hang isn't run for a renderer that has exited while its exit code is on the way" {
+  cause = each(Cause.all)
+  on_farm(() => {
+    _ = start_traced(cause, slow_trace)
+    set_renderer_status("Z")
+    pass_time(30s)
+    expect traces().is_empty()
+  })
+}
+
+test "a request to stop doesn't start --on-hang, or wait for it" {
+  (cause, runs) = (each(Cause.all), each(0, 1))
+  on_farm(() => {
+    wrapup = start_traced(cause, Script { ..slow_trace, ignores_signals: true })
+    if runs == 1 { wait_for_trace() } else { pass_time(5s) }
+    wrapup.signal(:term)
+    expect wrapup.wait_for_exit(500ms) == 143
+    expect was_killed() and traces().size == runs
+    expect wrapup.stderr().ends_with("wrapup: incomplete: wrapup was told to stop\n")
+    expect not wrapup.stderr().contains("--on-hang")
+  })
+}
+
+test "a write during --on-hang restarts the grace period, and the command isn't run again" {
+  is_to_layer = each(false, true)
+  on_farm(() => {
+    wrapup = start_traced(:hang, slow_trace)
+    wait_for_trace()
+    if is_to_layer {
+      write_file("depth.exr", "denoised")
+    } else {
+      on_host(() => fake_proc.set_written(renderer_pid, 2_000_000))
+    }
+
+    expect_left_alone(30s)
+    expect_success_after_grace(wrapup)
+    expect traces().size == 1
+  })
+}
+
+test "a sign of life during --on-hang restarts the stall period, and the command isn't run again" {
+  is_in_layer = each(false, true)
+  on_farm(() => {
+    wrapup = start_traced(:stall, slow_trace)
+    wait_for_trace()
+    if is_in_layer { write_file("depth.exr", "next pass") } else { set_renderer_status(ticks: 46) }
+    expect_left_alone(30s + 9s)
+    expect_usual_ending(wrapup, :stall)
+    expect traces().size == 1
+  })
+}
+
+test "a stalled render that gets done during --on-hang succeeds, and its hang is traced too" {
+  on_farm(() => {
+    on_host(() => fake_proc.add_process(renderer_pid, tracker))
+    Exec.register("/bin/sh", slow_trace, ["trace"])
+    steps: List<ScriptStep> = [:sleep(20s), :stdout("DONE"), :sleep(1h)]
+    wrapup = start_render(Script { steps }, "--grace 20s --stall 9s --on-hang trace")
+    write_layers()
+    wait_for_trace()
+    expect_left_alone(30s * 2)
+    expect_success_after_grace(wrapup)
+    expect traces().size == 2
+  })
+}
+
+test "a renderer that exits during --on-hang is judged by its code, once the command returns" {
+  message = each("DONE", "99%")
+  (code, outcome) = each((0, "finished"), (7, "incomplete"))
+  on_farm(() => {
+    on_host(() => fake_proc.add_process(renderer_pid, tracker))
+    Exec.register("/bin/sh", slow_trace, ["trace"])
+    script = Script { code, steps: [:stdout(message), :sleep(30s)] }
+    wrapup = start_render(script, "--grace 20s --stall 9s --on-hang trace")
+    write_layers()
+    wait_for_trace()
+    expect wrapup.wait_for_exit(30s) is none
+    expect wrapup.wait_for_exit(5s) == min(code, 1)
+    expect wrapup.stderr().ends_with("wrapup: {outcome}: the renderer exited with code {code}\n")
+  })
+}
+
+test "a forced ending waits for a helper that was started during --on-hang" {
+  on_farm(() => {
+    wrapup = start_traced(:hang, slow_trace, "--kill-timeout 5s")
+    wait_for_trace()
+    on_host(() => fake_proc.add_process(202, tracker))
+    pass_time(31s)
+    on_host(() => fake_proc.remove_process(renderer_pid))
+    expect wrapup.wait_for_exit(10s) == 1
+    expect wrapup.stderr().ends_with("is still there after being killed\n")
   })
 }

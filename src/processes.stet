@@ -63,7 +63,7 @@ pub fn Survey.of(first: Int, examines_files: Bool = true) -> Survey {
   survey
 }
 
-pub fn Survey.processes(self) -> List<ProcessId> { @living }
+pub fn Survey.processes(self) -> [ProcessId] { @living }
 
 pub fn Survey.members(self) -> Map<Int, Member> {
   Map.of_pairs(@statuses.map((pid, found) => {

@@ -92,7 +92,7 @@ pub fn Renderer.wait(self, time: Duration) -> Ending? {
 }
 
 // The first process stays a zombie for as long as it has helpers, and /proc shows how it ended.
-fn Renderer.has_failed(self) -> Bool {
+pub fn Renderer.has_failed(self) -> Bool {
   // This gets the renderer killed at once, so it takes a sight of the failure.
   claim result
     == (last processes.status(pid) returned some(seen)
@@ -124,6 +124,14 @@ pub fn Renderer.wait_for_end_or_failure(self, look_interval: Duration) {
 
 pub fn Renderer.survey(self, examines_files: Bool) -> Survey {
   Survey.of(Exec.pid(@child), examines_files)
+}
+
+// Returns the ids of those in `known` that aren't gone: its first process, and then the rest in
+// rising order.
+pub fn Renderer.living_pids(self, known: [ProcessId]) -> List<Int> {
+  first = Exec.pid(@child)
+  living = known.filter(process => not are_gone([process]))
+  living.map(process => process.pid).sorted_by(pid => (pid != first, pid))
 }
 
 // Stops a renderer whose work is no longer wanted.

@@ -6,6 +6,7 @@ import ./checker { Checker }
 import ./countdown { Countdown, Elapsed, Look }
 import ./layers { Layers, State }
 import ./messages { Finder }
+import ./on_hang { OnHang }
 import ./processes { Survey }
 import ./relay { Output, Progress }
 import ./renderer { Interrupted, Launch, NotStarted, Renderer }
@@ -21,6 +22,7 @@ pub data Plan {
   messages: List<List<u8>>,
   progress: List<List<u8>>,
   checker: Checker,
+  on_hang: Text?,
   grace: Duration,
   write_allowance: Size,
   kill_timeout: Duration,
@@ -192,6 +194,7 @@ fn watch(running: Renderer, plan: Plan, files: Layers) -> Ending {
 
   var observer = Observer { previous_look: Clock.monotonic() }
   var watchdog = plan.stall.map(limits => Watchdog.new(limits, files))
+  var on_hang = OnHang.new(plan.on_hang, plan.checker.timeout)
 
   // Before the message only a watchdog examines the files, and seldom, to spare the file server.
   while not Output.has_message() {
@@ -204,6 +207,7 @@ fn watch(running: Renderer, plan: Plan, files: Layers) -> Ending {
     elapsed = observer.count_time()
     if on_guard.has_stalled(observer.survey, written, elapsed, may_be_done: false)
         and not Output.has_message() {
+      if on_hang.run_once(running, observer.survey.processes(), :stall) { continue }
       return running.kill(observer.survey.processes(), plan.kill_timeout, :stall)
     }
 
@@ -234,6 +238,7 @@ fn watch(running: Renderer, plan: Plan, files: Layers) -> Ending {
     if step is not :end_renderer
         and edit watchdog is some(on_guard)
         and on_guard.has_stalled(observer.survey, look.written, look.elapsed, may_be_done) {
+      if on_hang.run_once(running, observer.survey.processes(), :stall) { continue }
       return running.kill(observer.survey.processes(), plan.kill_timeout, :stall)
     }
 
@@ -244,7 +249,10 @@ fn watch(running: Renderer, plan: Plan, files: Layers) -> Ending {
       }
       :restart_grace => observer.note_activity(look.written)
       :check_layers => countdown.record_check(observer.check(running, plan, files))
-      :end_renderer => return running.kill(observer.survey.processes(), plan.kill_timeout, :hang)
+      :end_renderer => {
+        if on_hang.run_once(running, observer.survey.processes(), :hang) { continue }
+        return running.kill(observer.survey.processes(), plan.kill_timeout, :hang)
+      }
     }
   }
 }
