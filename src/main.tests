@@ -1255,3 +1255,41 @@ test "a forced ending waits for a helper that was started during --on-hang" {
     expect wrapup.stderr().ends_with("is still there after being killed\n")
   })
 }
+
+test "--on-hang that fails or never returns is logged, and doesn't change the outcome" {
+  cause = each(Cause.all)
+  (trace, time, problem) = each(
+    (Script { ..slow_trace, code: 127 }, 30s, "failed with code 127"),
+    (Script { steps: [:sleep(24h)], ignores_signals: true }, 40s, "timed out, and was killed"),
+    (Script { runnable: false }, 0.2s, "didn't start: /bin/sh isn't a program"),
+  )
+
+  on_farm(() => {
+    wrapup = start_traced(cause, trace, "--check-timeout 40s")
+    wait_for_trace()
+    expect_left_alone(time - 0.2s)
+    expect_usual_ending(wrapup, cause)
+    expect wrapup.stderr().count("wrapup: the --on-hang command {problem}\n") == 1
+  })
+}
+
+test "a failure of --on-hang is logged at the next look if the renderer has gone back to work" {
+  (cause, code) = (each(Cause.all), each(0, 1))
+  on_farm(() => {
+    wrapup = start_traced(cause, Script { ..slow_trace, code })
+    wait_for_trace()
+    write_file("depth.exr", "next pass")
+    expect_left_alone(32s)
+    expect wrapup.stderr().count("the --on-hang command") == code
+  })
+}
+
+test "what --on-hang prints goes to standard error, and isn't taken for the renderer's" {
+  on_farm(() => {
+    trace = Script { steps: [:stdout("DONE\n"), :stderr("tile\n")] }
+    wrapup = start_traced(:stall, trace, "--progress tile")
+    wait_for_trace()
+    expect_usual_ending(wrapup, :stall)
+    expect wrapup.stdout() == "99%" and wrapup.stderr().starts_with("DONE\ntile\n")
+  })
+}

@@ -75,6 +75,15 @@ pub fn run(source: ConnId, destination: Destination, take done: Finder, take pro
   }
 }
 
+// Relays a stream that isn't the renderer's, and so says nothing about the render.
+pub fn pass_to_stderr(source: ConnId) {
+  destination = open_stderr()
+  while next_piece(source) is some(piece) {
+    // A warning would be lost in the same way.
+    tasks.uncanceled(forever, () => write(destination, piece)) catch _ {}
+  }
+}
+
 fn next_piece(source: ConnId) -> List<u8>? {
   var piece = List<u8>()
   if Net.read(source, edit piece, piece_bytes) is :canceled | :timed_out {

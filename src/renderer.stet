@@ -40,7 +40,7 @@ pub fn Renderer.start(launch: Launch) -> Renderer {
 }
 
 // Returns the end to read and the end to write.
-fn open_pipe() -> (Conn, Conn) {
+pub fn open_pipe() -> (Conn, Conn) {
   match Exec.pipe() {
     :ok(ours, theirs) => (ours, theirs)
     :failed(reason) => fail NotStarted { why: "no pipe could be opened: {reason}" }

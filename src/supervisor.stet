@@ -6,7 +6,7 @@ import ./checker { Checker }
 import ./countdown { Countdown, Elapsed, Look }
 import ./layers { Layers, State }
 import ./messages { Finder }
-import ./on_hang { OnHang }
+import ./on_hang { Hook, OnHang }
 import ./processes { Survey }
 import ./relay { Output, Progress }
 import ./renderer { Interrupted, Launch, NotStarted, Renderer }
@@ -40,7 +40,7 @@ pub fn render(plan: Plan, files: Layers) -> Ending {
   }
 
   claim if Renderer.kill(cause: :stall) called { result is not :forced | :exited(0) }
-  claim before watch(_, followed, watched) { followed == plan and identical(watched, files) }
+  claim before watch(_, followed, watched, _) { followed == plan and identical(watched, files) }
 
   // Apart from `watch`, only a request to stop wrapup ends the renderer. A check only signals its
   // own command.
@@ -53,18 +53,35 @@ pub fn render(plan: Plan, files: Layers) -> Ending {
   claim before Stderr.write(_) { Exec.standard_stream returned :failed(_) }
   claim never uses Console.print except [io.write_stdout]
 
-  running = Renderer.start(plan.launch) catch NotStarted(e) { return :not_started(e.why) }
-  with Output = Progress.new() {
-    relaying(running, plan, () => watch(running, plan, files) catch Interrupted(_) {
-      tasks.uncanceled(forever, () => running.stop())
-      :interrupted
-    })
+  (hook, running) = {
+    (
+      plan.on_hang.map(command => Hook.new(command, plan.checker.timeout)),
+      Renderer.start(plan.launch),
+    )
+  } catch NotStarted(e) {
+    return :not_started(e.why)
   }
+
+  var on_hang = OnHang.new(hook)
+  ending = with Output = Progress.new() {
+    relaying(
+      running,
+      plan,
+      hook,
+      () => watch(running, plan, files, edit on_hang) catch Interrupted(_) {
+        tasks.uncanceled(forever, () => running.stop())
+        :interrupted
+      },
+    )
+  }
+
+  on_hang.log_problem()
+  ending
 }
 
 // Relays the renderer's output for as long as `work` takes. A cancel only reaches `work`, which can
 // then stop the renderer without waiting for the log's reader, and have its last words relayed.
-fn relaying(running: Renderer, plan: Plan, work: fn() -> Ending) -> Ending {
+fn relaying(running: Renderer, plan: Plan, hook: Hook?, work: fn() -> Ending) -> Ending {
   work_is_over = tasks.Notify.new()
   (ending, _) = tasks.all(
     () => {
@@ -73,23 +90,24 @@ fn relaying(running: Renderer, plan: Plan, work: fn() -> Ending) -> Ending {
       ending
     },
     () => tasks.uncanceled(forever, () => {
-      tasks.cancel_on_wake(work_is_over, () => relay_both(running, plan))
+      tasks.cancel_on_wake(work_is_over, () => relay_all(running, plan, hook))
     }),
   )
 
   ending
 }
 
-fn relay_both(running: Renderer, plan: Plan) {
+fn relay_all(running: Renderer, plan: Plan, hook: Hook?) {
   done = Finder.new(plan.messages)
   progress = Finder.new(plan.progress)
   _ = tasks.all(
     () => relay.run(running.stdout.id(), :stdout, done, progress),
     () => relay.run(running.stderr.id(), relay.open_stderr(), done, progress),
+    () => if hook is some(given) { relay.pass_to_stderr(given.output.id()) },
   )
 }
 
-fn watch(running: Renderer, plan: Plan, files: Layers) -> Ending {
+fn watch(running: Renderer, plan: Plan, files: Layers, edit on_hang: OnHang) -> Ending {
   // The renderer is only killed as hung after its message, a round of checks that passed, and the
   // countdown.
   claim before Renderer.kill(_, _, _, cause) {
@@ -194,7 +212,6 @@ fn watch(running: Renderer, plan: Plan, files: Layers) -> Ending {
 
   var observer = Observer { previous_look: Clock.monotonic() }
   var watchdog = plan.stall.map(limits => Watchdog.new(limits, files))
-  var on_hang = OnHang.new(plan.on_hang, plan.checker.timeout)
 
   // Before the message only a watchdog examines the files, and seldom, to spare the file server.
   while not Output.has_message() {
@@ -211,6 +228,7 @@ fn watch(running: Renderer, plan: Plan, files: Layers) -> Ending {
       return running.kill(observer.survey.processes(), plan.kill_timeout, :stall)
     }
 
+    on_hang.log_problem()
     observer.note_estimates()
   }
 
@@ -242,6 +260,7 @@ fn watch(running: Renderer, plan: Plan, files: Layers) -> Ending {
       return running.kill(observer.survey.processes(), plan.kill_timeout, :stall)
     }
 
+    if step is not :end_renderer { on_hang.log_problem() }
     match step {
       :wait => {
         observer.note_unready_layer(files, look.layers)
