@@ -1293,3 +1293,25 @@ test "what --on-hang prints goes to standard error, and isn't taken for the rend
     expect wrapup.stdout() == "99%" and wrapup.stderr().starts_with("DONE\ntile\n")
   })
 }
+
+test "a renderer that --on-hang leaves stopped is still ended" {
+  cause = each(Cause.all)
+  on_farm(() => {
+    wrapup = start_traced(cause, slow_trace)
+    wait_for_trace()
+    set_renderer_status("T")
+    expect_left_alone(29.8s)
+    expect_usual_ending(wrapup, cause)
+  })
+}
+
+test "a stalled renderer that wakes up during --on-hang and is then stopped gets a whole period" {
+  on_farm(() => {
+    _ = start_traced(:stall, slow_trace)
+    wait_for_trace()
+    set_renderer_status("T", ticks: 46)
+    expect_left_alone(45s)
+    set_renderer_status("S", ticks: 46)
+    expect_given_up_after(9s)
+  })
+}

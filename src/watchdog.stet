@@ -13,6 +13,7 @@ pub type Watchdog {
   changes: Changes,
   meter: Meter = Meter.new(),
   was_stopped: Bool = false,
+  is_overdue: Bool = false,  // It has said to give up, and has seen no sign of life since.
 }
 
 pub fn Watchdog.new(limits: Limits, files: Layers) -> Watchdog {
@@ -31,11 +32,18 @@ pub fn Watchdog.has_stalled(
   claim if result { last Stall.observe returned true }
   claim Stall.observe.calls.size == 1 and @stall.limits == old @stall.limits
 
-  // Every sign of life that's found is passed on, and no time for which the renderer was stopped.
+  // Every sign of life that's found is passed on, and no time for which the renderer was stopped
+  // goes toward a period that has yet to run out.
   claim before Stall.observe(stall, signs) {
     stall == old @stall
       and (signs.written, signs.may_be_done) == (written, may_be_done)
-      and signs.elapsed == (if survey.is_stopped or old @was_stopped { 0s } else { elapsed })
+      and signs.elapsed
+        == (if (survey.is_stopped or old @was_stopped)
+            and not (old @is_overdue and stall.quiet_for >= stall.limits.period) {
+              0s
+            } else {
+              elapsed
+            })
       and (signs.layers is :changed) == (Changes.examine returned true)
       and (signs.layers is :unchanged) == (Changes.examine returned false)
       and signs.has_printed_progress == (Output.take_progress returned true)
@@ -45,9 +53,14 @@ pub fn Watchdog.has_stalled(
   }
 
   claim @was_stopped == survey.is_stopped
+  claim if @is_overdue { old @is_overdue or last Stall.observe returned true }
 
   // Nothing shows when a stop began or ended, so neither of the gaps around it counts.
-  is_paused = replace(edit @was_stopped, survey.is_stopped) or survey.is_stopped
+  has_stopped = replace(edit @was_stopped, survey.is_stopped) or survey.is_stopped
+
+  // An ending that only waited for `--on-hang` isn't put off by a stop that a debugger left behind.
+  if not @stall.has_run_out() { @is_overdue = false }
+  is_paused = has_stopped and not @is_overdue
   layer_news = if written is none { :not_examined } else { @layer_news(survey) }
 
   // Reading files holds up the relay, so it gets a turn to find what was printed meanwhile.
@@ -61,8 +74,11 @@ pub fn Watchdog.has_stalled(
     elapsed: if is_paused { 0s } else { elapsed },
   }
 
+  if not @stall.observe(signs) { return false }
+  @is_overdue = true
+
   // A renderer that has just ended by itself is judged by how it ended.
-  @stall.observe(signs) and not renderer.are_gone(survey.processes())
+  not renderer.are_gone(survey.processes())
 }
 
 fn Watchdog.layer_news(edit self, survey: Survey) -> LayerNews {
