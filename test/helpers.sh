@@ -28,6 +28,9 @@ wrapup() {
 network=$(cd "$(dirname "$0")" && pwd)/network.py
 play() { wrapup --grace 2s --write-allowance 65536 python3 "$network" "$@"; }
 
+# Waits up to 30 s for a file to have something in it.
+wait_for() { for _ in $(seq 300); do [ -s "$1" ] || sleep 0.1; done; }
+
 expect_text() { grep -qF -- "$2" "$1" || die "expected '$2' in $1"; }
 
 expect_outcome() {

@@ -3,9 +3,6 @@
 set -eu
 . "$(dirname "$0")/helpers.sh"
 
-# Waits up to 30 s for a file to have something in it.
-wait_for() { for _ in $(seq 300); do [ -s "$1" ] || sleep 0.1; done; }
-
 # Starts a renderer, waits for it to make the file pids, and sends wrapup a signal.
 interrupt() {
   "$PROGRAM" --layer beauty=a --done DONE --check "$check" --report report sh -c "$2" > out 2> err &
