@@ -1315,3 +1315,38 @@ test "a stalled renderer that wakes up during --on-hang and is then stopped gets
     expect_given_up_after(9s)
   })
 }
+
+type LastMoment = exits | crashes | hides | is_told_to_stop
+
+test "--on-hang isn't started if the renderer ends or wrapup is stopped during the last look" {
+  run_as_written()  // It waits for ss to be run, which damaged input can put off for good.
+  event = each<LastMoment?>(none, :exits, :crashes, :hides, :is_told_to_stop)
+  on_farm(() => {
+    Exec.register("ss", Script { steps: [:sleep(5s)] })
+    on_host(() => {
+      for pid in family { fake_proc.add_process(pid, tracker) }
+      fake_tcp.hold(201, 70)
+    })
+
+    show_tables([Socket { port: 70 }])
+    script = Script { steps: [:stdout("DONE"), :sleep(1h)] }
+    wrapup = start_render(script, "--grace 1s --on-hang trace")
+    write_layers()
+    while not wrapup.stderr().contains("begins") { pass_time(100ms) }
+    pass_time(3s)  // The look has surveyed the processes, and is waiting for ss.
+    match event {
+      none => {}
+      some(:exits) => for pid in family {
+        on_host(() => fake_proc.set_status(pid, fake_proc.stat_line(tracker, "Z")))
+      }
+      some(:crashes) => on_host(() => {
+        fake_proc.set_status(renderer_pid, fake_proc.stat_line(tracker, "Z", wait_status: 11))
+      })
+      some(:hides) => on_host(() => fake_proc.remove_process(renderer_pid))
+      some(:is_told_to_stop) => wrapup.signal(:term)
+    }
+
+    pass_time(3s)
+    expect traces().size == if event is none { 1 } else { 0 }
+  })
+}

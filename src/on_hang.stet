@@ -31,7 +31,7 @@ pub fn OnHang.run_once(edit self, running: Renderer, known: [ProcessId], cause: 
   // A look can be slow, and a request to stop only arrives at a wait.
   if tasks.sleep(1ms) is not :woke { return false }
   pids = running.living_pids(known)
-  if pids.is_empty() or running.has_failed() { return false }
+  if pids.is_empty() or running.may_have_failed() { return false }
 
   @has_run_for.push(cause)
   problem = hook.run(pids)

@@ -92,7 +92,7 @@ pub fn Renderer.wait(self, time: Duration) -> Ending? {
 }
 
 // The first process stays a zombie for as long as it has helpers, and /proc shows how it ended.
-pub fn Renderer.has_failed(self) -> Bool {
+fn Renderer.has_failed(self) -> Bool {
   // This gets the renderer killed at once, so it takes a sight of the failure.
   claim result
     == (last processes.status(pid) returned some(seen)
@@ -102,6 +102,13 @@ pub fn Renderer.has_failed(self) -> Bool {
 
   first = processes.status(Exec.pid(@child)) catch _ { return false }
   first is some(status) and status.is_dead and status.wait_status != 0
+}
+
+// A first process that can't be examined may have failed, and had its helpers killed by `wait`.
+pub fn Renderer.may_have_failed(self) -> Bool {
+  first = processes.status(Exec.pid(@child)) catch _ { none }
+  status = first else return true
+  status.is_dead and status.wait_status != 0
 }
 
 // /proc shows this even for a process that may not be inspected, whose wait status it gives as 0.

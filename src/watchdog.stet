@@ -34,16 +34,12 @@ pub fn Watchdog.has_stalled(
 
   // Every sign of life that's found is passed on, and no time for which the renderer was stopped
   // goes toward a period that has yet to run out.
+  spec may_have_stopped = survey.is_stopped or old @was_stopped
+  spec stays_overdue = old @is_overdue and old @stall.quiet_for >= old @stall.limits.period
   claim before Stall.observe(stall, signs) {
     stall == old @stall
       and (signs.written, signs.may_be_done) == (written, may_be_done)
-      and signs.elapsed
-        == (if (survey.is_stopped or old @was_stopped)
-            and not (old @is_overdue and stall.quiet_for >= stall.limits.period) {
-              0s
-            } else {
-              elapsed
-            })
+      and signs.elapsed == (if may_have_stopped and not stays_overdue { 0s } else { elapsed })
       and (signs.layers is :changed) == (Changes.examine returned true)
       and (signs.layers is :unchanged) == (Changes.examine returned false)
       and signs.has_printed_progress == (Output.take_progress returned true)
@@ -53,7 +49,7 @@ pub fn Watchdog.has_stalled(
   }
 
   claim @was_stopped == survey.is_stopped
-  claim if @is_overdue { old @is_overdue or last Stall.observe returned true }
+  claim if @is_overdue { result or stays_overdue }
 
   // Nothing shows when a stop began or ended, so neither of the gaps around it counts.
   has_stopped = replace(edit @was_stopped, survey.is_stopped) or survey.is_stopped
@@ -74,11 +70,10 @@ pub fn Watchdog.has_stalled(
     elapsed: if is_paused { 0s } else { elapsed },
   }
 
-  if not @stall.observe(signs) { return false }
-  @is_overdue = true
-
   // A renderer that has just ended by itself is judged by how it ended.
-  not renderer.are_gone(survey.processes())
+  if not @stall.observe(signs) or renderer.are_gone(survey.processes()) { return false }
+  @is_overdue = true
+  true
 }
 
 fn Watchdog.layer_news(edit self, survey: Survey) -> LayerNews {
