@@ -75,6 +75,8 @@ claim before supervisor.render(plan, files) {
   last cli.read<Options> returned options
     and (plan.grace, plan.write_allowance) == (options.grace, options.write_allowance)
     and plan.kill_timeout == options.kill_timeout
+    and plan.on_hang == options.on_hang
+    and plan.checker.timeout == options.check_timeout
     and last Layers.new returned noted
     and identical(noted, files)
 }

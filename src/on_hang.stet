@@ -1,4 +1,5 @@
 // Runs the operator's `--on-hang` command, which takes evidence from a renderer before it's ended.
+import cost
 import exec
 import net { Conn }
 import tasks
@@ -15,7 +16,11 @@ pub fn Hook.new(command: Str, timeout: Duration) -> Hook {
 }
 
 // What has been done with the hook in this render, if there is one.
-pub type OnHang { hook: read Hook?, has_run_for: List<Cause> = [], problem: Text? = none }
+pub type OnHang {
+  pub readonly hook: read Hook?,
+  has_run_for: List<Cause> = [],
+  problem: Text? = none,
+}
 
 pub fn OnHang.new(hook: read Hook?) -> OnHang { OnHang { hook } }
 
@@ -25,6 +30,21 @@ pub fn OnHang.new(hook: read Hook?) -> OnHang { OnHang { hook } }
 // It only does that once for each cause. A dump that the command provokes can start the period
 // again, and that mustn't go on for good.
 pub fn OnHang.run_once(edit self, running: Renderer, known: [ProcessId], cause: Cause) -> Bool {
+  claim result == (Hook.run called) and Hook.run.calls.size <= 1
+  claim if (old @has_run_for).has(cause) { not result }
+  claim @has_run_for == if result { old @has_run_for + [cause] } else { old @has_run_for }
+
+  claim before Hook.run(hook, _) { old @hook is some(given) and identical(given, hook) }
+  claim identical(@hook, old @hook)
+
+  // It isn't run for a renderer that has exited or crashed.
+  claim before Hook.run(_, pids) {
+    last Renderer.may_have_failed returned false
+      and last Renderer.living_pids(_, known) returned living
+      and pids == living
+      and not pids.is_empty()
+  }
+
   hook = @hook else return false
   if @has_run_for.has(cause) { return false }
 
@@ -41,6 +61,8 @@ pub fn OnHang.run_once(edit self, running: Renderer, known: [ProcessId], cause: 
 
 // Returns what went wrong, if anything did.
 fn Hook.run(self, pids: [Int]) -> Text? {
+  claim cost.wait_time() <= max(@timeout, 0s)
+
   words: List<Text> = ["-c", "--", @command, "on-hang"]
   shell = exec.any_program("/bin/sh", words + pids.map(pid => "{pid}"))
   options = exec.Start { output: :conn(@its_output.id()), error: :same_as_output, group: :tree(0s) }

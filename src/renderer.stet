@@ -106,6 +106,11 @@ fn Renderer.has_failed(self) -> Bool {
 
 // A first process that can't be examined may have failed, and had its helpers killed by `wait`.
 pub fn Renderer.may_have_failed(self) -> Bool {
+  claim (not result)
+    == (last processes.status(pid) returned some(seen)
+      and Exec.pid returned pid
+      and (not seen.is_dead or seen.wait_status == 0))
+
   first = processes.status(Exec.pid(@child)) catch _ { none }
   status = first else return true
   status.is_dead and status.wait_status != 0
@@ -170,6 +175,7 @@ pub fn Renderer.kill(self, known: [ProcessId], patience: Duration, cause: Cause)
   claim if succeeds and result is :forced | :survived { cause is :hang }
   claim if succeeds and result is :stalled(_) { cause is :stall }
   claim if succeeds { result != :exited(0) }
+  claim if succeeds and result is :exited(code) { last Renderer.wait returned some(:exited(code)) }
 
   claim before Renderer.first_is_dead(_) { Exec.signal never called }
   claim before Exec.signal(_, signal, whole_group) { signal is :kill and whole_group }

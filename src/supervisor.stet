@@ -49,6 +49,15 @@ pub fn render(plan: Plan, files: Layers) -> Ending {
   claim never uses ProcessControl except [Renderer.kill]
   claim never uses Renderer.kill except [watch]
 
+  // The command is the plan's, and comes before any attempt to end the renderer.
+  claim before Hook.run(hook, _) {
+    plan.on_hang == hook.command and hook.timeout == plan.checker.timeout
+  }
+
+  claim before Hook.run(_, _) { Renderer.kill never called and Renderer.stop never called }
+  claim never uses Hook.run except [OnHang.run_once]
+  claim never uses OnHang.run_once except [watch]
+
   // The renderer's output mustn't hold up a request to stop, and these writes block every task.
   claim before Stderr.write(_) { Exec.standard_stream returned :failed(_) }
   claim never uses Console.print except [io.write_stdout]
@@ -128,22 +137,31 @@ fn watch(running: Renderer, plan: Plan, files: Layers, edit on_hang: OnHang) -> 
     plan.stall == stall.limits
       and last Observer.count_time returned elapsed
       and signs.elapsed <= elapsed
-      and Observer.count_time.calls.size == Stall.observe.calls.size + 1
+      and Observer.count_time.calls.size == looks_used() + 1
       and last Observer.survey_again returned written
       and signs.written == written
   }
 
-  // That never cuts short a renderer that's done. It has no message, or else it wasn't in a grace
-  // period, and has a layer that isn't ready, or none that has changed since a check failed.
+  // That never cuts short a renderer that's done.
   claim before Renderer.kill(_, _, _, cause) {
-    if cause is :stall and not last Output.has_message returned false {
-      last Countdown.observe(earlier, seen) returned _
-        and earlier.phase is not :in_grace(_, _)
-        and (seen.layers.any(state => state is :not_ready(_))
-          or (seen.layers == earlier.layers
-            and earlier.phase is :rejected(_)
-            and last Observer.check returned false))
+    if cause is :stall { is_not_done() }
+  }
+
+  // The command is only run for a renderer that's due to be ended in one of those ways.
+  claim before OnHang.run_once(_, _, known, cause) {
+    last Renderer.survey returned survey and known == survey.processes() and match cause {
+      :hang => Output.has_message returned true
+        and last Observer.check returned true
+        and last Countdown.observe returned :end_renderer
+      :stall => last Stall.observe returned true and is_not_done()
     }
+  }
+
+  claim before Hook.run(hook, _) { old on_hang.hook is some(given) and identical(given, hook) }
+
+  // The harm to avoid is killing a renderer that went back to work while the command ran.
+  claim before Renderer.kill(_, _, _, _) {
+    after OnHang.run_once returned true { Observer.survey_again called }
   }
 
   claim before Checker.check(_, _) { Output.has_message returned true }
@@ -183,7 +201,9 @@ fn watch(running: Renderer, plan: Plan, files: Layers, edit on_hang: OnHang) -> 
   // That look mustn't go stale, and a line for the log can wait for any length of time.
   claim before Log.line(_) { Observer.look.calls.size == Countdown.observe.calls.size }
   claim before Renderer.kill(_, _, _, _) {
-    after Countdown.observe returned :end_renderer { Log.line never called }
+    after Countdown.observe returned :end_renderer {
+      Log.line never called or Countdown.observe called
+    }
   }
 
   // It then waits for all the processes that this look found.
@@ -216,7 +236,8 @@ fn watch(running: Renderer, plan: Plan, files: Layers, edit on_hang: OnHang) -> 
   // Before the message only a watchdog examines the files, and seldom, to spare the file server.
   while not Output.has_message() {
     invariant watchdog?.stall.limits == plan.stall
-    invariant if watchdog is not none { Observer.count_time.calls.size == Stall.observe.calls.size }
+    invariant if watchdog is not none { Observer.count_time.calls.size == looks_used() }
+    invariant identical(on_hang.hook, old on_hang.hook)
 
     if running.wait(look_interval) is some(ending) { return ending }
     edit on_guard = watchdog else continue
@@ -243,8 +264,8 @@ fn watch(running: Renderer, plan: Plan, files: Layers, edit on_hang: OnHang) -> 
     invariant Observer.check.calls.size == Countdown.record_check.calls.size
     invariant if countdown.phase is :rejected(_) { last Observer.check returned false }
     invariant watchdog?.stall.limits == plan.stall
-    invariant if watchdog is not none { Observer.count_time.calls.size == Stall.observe.calls.size }
-    invariant not Countdown.observe returned :end_renderer
+    invariant if watchdog is not none { Observer.count_time.calls.size == looks_used() }
+    invariant identical(on_hang.hook, old on_hang.hook)
 
     if running.wait(look_interval) is some(ending) { return ending }
     look = observer.look(running, files, edit events)
@@ -274,6 +295,23 @@ fn watch(running: Renderer, plan: Plan, files: Layers, edit on_hang: OnHang) -> 
       }
     }
   }
+}
+
+// Each look goes to the stall period, except one that ends a grace period.
+spec fn looks_used() -> Int {
+  Stall.observe.calls.size + OnHang.run_once(cause: :hang).calls.size
+}
+
+// The renderer has no message, or else it wasn't in a grace period, and has a layer that isn't
+// ready, or none that has changed since a check failed.
+spec fn is_not_done() -> Bool {
+  last Output.has_message returned false
+    or (last Countdown.observe(earlier, seen) returned _
+      and earlier.phase is not :in_grace(_, _)
+      and (seen.layers.any(state => state is :not_ready(_))
+        or (seen.layers == earlier.layers
+          and earlier.phase is :rejected(_)
+          and last Observer.check returned false)))
 }
 
 // Gathers the evidence, and tells the log what's being waited for.
