@@ -2,7 +2,8 @@
 Some renders write their last image and then hold a machine for hours while shutting down. wrapup
 runs a renderer on Linux, ends it if it hangs after its work is demonstrably done, and tells the
 farm whether the frame is good. With [`--stall`](#giving-up-on-a-stalled-render) it also gives up on
-one that hangs before that.
+one that hangs before that, and with [`--on-hang`](#seeing-where-it-was-stuck) you can take a stack
+trace first.
 
 Build it with `stet release -o out/wrapup`. This example's renderer writes a layer and then hangs:
 
@@ -109,6 +110,31 @@ ninth of `--stall` late, plus about a second.
   Linux only counts `read`. The [writes that Linux doesn't show](#writes-that-linux-doesnt-show) are
   missed here too, as are the reads and processor time of the helpers listed there.
 
+## Seeing where it was stuck
+`--on-hang` is a shell line that wrapup runs, and waits for, when it's about to end a renderer that
+has hung or stalled:
+
+    --on-hang 'gdb -batch -ex "thread apply all bt" -p "$1"'
+
+Its arguments are the ids of the renderer's living processes, detached helpers included. The one
+that wrapup started comes first, if it's alive, and the rest follow in rising order. If that one is
+a launch script, trace them all with `for pid; do gdb ... -p "$pid"; done`. A debugger needs the
+right to attach, which without root usually means that `kernel.yama.ptrace_scope` is 0.
+
+All that the command prints goes to wrapup's standard error, and its input is empty. It's killed at
+`--check-timeout` (5 minutes by default), and whatever it leaves in the background is killed when it
+ends. If it fails or times out, the log says so, and the outcome is the same. It isn't run for a
+renderer that has exited or crashed, and a request to stop neither runs it nor waits for it.
+
+The renderer is left running, so the command can ask it for a dump of its own. Give that time to
+come, as in `--on-hang 'kill -USR1 "$1"; sleep 5'`. **Don't send a signal that ends the renderer.**
+One that ends during the command is judged as if it had done so by itself: a death makes a good
+frame incomplete, and an exit with 0 lets a stalled render's early images pass.
+
+wrapup doesn't look at the renderer while the command runs, but does once more afterward. If it has
+gone back to work, or its dump was over an allowance, the grace or stall period starts again. The
+command is run once at most for a hang and once for a stall, so it isn't repeated after that period.
+
 ## What's proved
 Each proof is about what wrapup saw. Whether it saw everything is in the next section.
 
@@ -137,7 +163,8 @@ Each proof is about what wrapup saw. Whether it saw everything is in the next se
 - A render is only given up on if `--stall` was given, and the looks since the last sign of life add
   up to the whole period, and one more then found no sign and the layers unchanged. The period has
   the `--stall` and the allowances that were given. It counts no look's time twice, and none on
-  either side of a look that found the renderer stopped.
+  either side of a look that found the renderer stopped, unless the period has already run out and
+  wrapup has decided to give up.
 - The period starts again in full exactly when a look finds a changed layer, a progress text or a
   total over its allowance, or can't count one, or the renderer may be done. That the first message
   counts as that is only tested.
@@ -147,6 +174,14 @@ Each proof is about what wrapup saw. Whether it saw everything is in the next se
 - While the renderer is watched, no check is run before the message.
 - Once a renderer has been killed for stalling, the exit code is never 0. The report only says
   `stalled` after such a kill, and then says incomplete.
+
+**`--on-hang`**
+- The command is only run when the countdown or the stall period has just said to end the renderer,
+  and before wrapup has begun to end it for a hang, a stall or a request to stop. Its first process
+  has just been seen not to have failed, which is the only other reason that wrapup signals it.
+- It's never waited for beyond the `--check-timeout` that was given, by Stet's model of waits.
+- After it's run, the renderer isn't killed as hung or stalled until there has been another look, to
+  which all of the above applies.
 
 **The outcome**
 - An ending is forced only if the renderer was sent SIGKILL, its first process either exited with 0
@@ -176,6 +211,8 @@ Each proof is about what wrapup saw. Whether it saw everything is in the next se
 - That a renderer which is done, or has stalled, does get ended in the end, and that one which ends
   by itself first isn't given up on.
 - Reading the command line, and running the renderer and the check with the right arguments.
+- That `--on-hang` does get run, with the right ids, and not after a request to stop. So are killing
+  it and what it leaves behind, and that its failure leaves the outcome alone.
 - Relaying output, the log, the report's wording and field names, and signals.
 
 src/main.tests runs the program in simulated time, and test/ runs it on real processes, which needs
