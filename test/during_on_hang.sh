@@ -12,7 +12,8 @@ expect_ended_after_work
 
 begin "a dump that's over the allowance"
 wrapup --grace 1s --on-hang 'kill -USR1 "$1"; sleep 0.5' sh -c "
-  trap 'head -c 2000000 /dev/zero > dump; echo dumped' USR1; $done; sleep 50 & while :; do wait; done"
+  trap 'head -c 2000000 /dev/zero > dump; echo dumped' USR1
+  $done; sleep 50 & while :; do wait; done"
 expect_outcome 0 hung_after_success
 expect_output DONE dumped
 

@@ -7,7 +7,8 @@ hang="$done; sleep 20; echo never ended"
 
 begin "a hang after the work, whose command reads nothing and prints on both streams"
 echo input > in
-wrapup --grace 1s --on-hang 'cat; echo "stuck-in-$(cat /proc/$1/comm)"; echo warning > /dev/stderr' \
+wrapup --grace 1s \
+  --on-hang 'cat; echo "stuck-in-$(cat /proc/$1/comm)"; echo warning > /dev/stderr' \
   sh -c "$done; exec sleep 20" < in
 expect_outcome 0 hung_after_success
 expect_output DONE
