@@ -179,7 +179,7 @@ Each proof is about what wrapup saw. Whether it saw everything is in the next se
 - The command is only run when the countdown or the stall period has just said to end the renderer,
   and before wrapup has begun to end it for a hang, a stall or a request to stop. Its first process
   has just been seen not to have failed, which is the only other reason that wrapup signals it.
-- It's never waited for beyond the `--check-timeout` that was given, by Stet's model of waits.
+- Its time limit is the `--check-timeout` that was given. That the wait ends then is only tested.
 - After it's run, the renderer isn't killed as hung or stalled until there has been another look, to
   which all of the above applies.
 
@@ -211,8 +211,8 @@ Each proof is about what wrapup saw. Whether it saw everything is in the next se
 - That a renderer which is done, or has stalled, does get ended in the end, and that one which ends
   by itself first isn't given up on.
 - Reading the command line, and running the renderer and the check with the right arguments.
-- That `--on-hang` does get run, with the right ids, and not after a request to stop. So are killing
-  it and what it leaves behind, and that its failure leaves the outcome alone.
+- That `--on-hang` does get run, with the right ids, and not after a request to stop; that it's
+  killed on time, with what it leaves behind; and that its failure leaves the outcome alone.
 - Relaying output, the log, the report's wording and field names, and signals.
 
 src/main.tests runs the program in simulated time, and test/ runs it on real processes, which needs

@@ -1,5 +1,4 @@
 // Runs the operator's `--on-hang` command, which takes evidence from a renderer before it's ended.
-import cost
 import exec
 import net { Conn }
 import tasks
@@ -61,8 +60,6 @@ pub fn OnHang.run_once(edit self, running: Renderer, known: [ProcessId], cause: 
 
 // Returns what went wrong, if anything did.
 fn Hook.run(self, pids: [Int]) -> Text? {
-  claim cost.wait_time() <= max(@timeout, 0s)
-
   words: List<Text> = ["-c", "--", @command, "on-hang"]
   shell = exec.any_program("/bin/sh", words + pids.map(pid => "{pid}"))
   options = exec.Start { output: :conn(@its_output.id()), error: :same_as_output, group: :tree(0s) }
