@@ -136,69 +136,74 @@ gone back to work, or its dump was over an allowance, the grace or stall period 
 command is run once at most for a hang and once for a stall, so it isn't repeated after that period.
 
 ## What's proved
-Each proof is about what wrapup saw. Whether it saw everything is in the next section.
+wrapup takes a *look* at the renderer and its layers about four times a second. The proofs are about
+what it decides from what it saw. They don't show that it sees everything, or that a renderer that's
+due to be ended ever is. Both are [only tested](#whats-only-tested).
+
+A layer is *ready* only if it's a regular file, isn't empty, wasn't seen open for writing, and
+differs in inode, size or modified time from any that was there before the render. That needn't be
+the final image: only your `--done` text and `--check` can tell it from an early one.
 
 **Ending a renderer**
-- A renderer is killed as hung only after a completion message was seen, the latest round of checks
-  passed every layer, the latest look found every layer ready and counted the renderer's writes, and
-  the countdown said that the grace period was over. Otherwise it's only ended if it stalled, its
-  first process was seen to have failed, or the wait for it was canceled, as by SIGTERM.
-- It isn't killed as hung or stalled if that look found more than the allowance sent over TCP. A
-  look gives the countdown no less than it found sent or written, and no more than their sum.
-- An open connection with an exact count adds just what that count has grown by, whatever is queued.
-  One without adds something exactly when its queue has changed.
-- wrapup logs nothing between the latest look and a kill for a hang, so its own lines can't put that
-  off. Each process from that look is sent SIGSTOP before any is sent SIGKILL.
-- The countdown never says that the period is over while a layer is seen to be unready or changed.
-  Either one voids the checks, and the next grace period starts in full. So it does after too many
-  bytes were written elsewhere, or a look that couldn't count them. Otherwise it says so exactly
-  when the time is up.
-- The countdown has the `--grace` and `--write-allowance` that were given, and gets each look once,
-  unaltered. A look counts no more time than the clock shows since the previous look or check.
-- A layer is ready only if it's a regular file, isn't empty, wasn't seen to be open for writing, and
-  differs in inode, size or modified time from any that was there before the render. Two looks at it
-  differ if any of those does, or its device, its changed time or its count of inotify's events.
+- wrapup only ends a renderer that has hung after its work, has stalled or whose first process has
+  failed, or when wrapup itself is told to stop.
+- It's only ended as hung after its `--done` text was seen, every layer passed its check, and a
+  whole `--grace` then went by. The last look must have found every layer ready.
+- If a layer is seen to change or not to be ready, the checks and the grace period start again. A
+  change is one to its file's inode, device, size or times, or a write that Linux told wrapup of.
+- The grace period also starts again in full when the renderer has written and sent more than
+  `--write-allowance` in it, or its writes can't be counted. Using the processor doesn't restart it.
+- In a grace period, what a look finds written and sent over TCP counts as at least the larger of
+  the two, and at most their sum.
+- With `ss`, an open connection counts just what the other end has newly taken. Without it, one
+  counts as sending exactly when its send queue has changed.
+- No renderer is killed as hung or stalled if the last look found more than the allowance sent.
+- wrapup logs nothing between the last look and a kill for a hang, so a full log can't hold up that
+  kill. For a hang or a stall, every process from that look gets SIGSTOP before any gets SIGKILL.
 
 **Giving up**
-- A render is only given up on if `--stall` was given, and the looks since the last sign of life add
-  up to the whole period, and one more then found no sign and the layers unchanged. The period has
-  the `--stall` and the allowances that were given. It counts no look's time twice, and none on
-  either side of a look that found the renderer stopped, unless the period has already run out and
-  wrapup has decided to give up.
-- The period starts again in full exactly when a look finds a changed layer, a progress text or a
-  total over its allowance, or can't count one, or the renderer may be done. That the first message
-  counts as that is only tested.
-- Once wrapup has noticed the message, a renderer is never given up on in a grace period, or by the
-  look that voids one. It takes a layer that isn't ready, or layers that haven't changed since the
-  latest check failed. Noticing a message that comes during the last look is only tested.
-- While the renderer is watched, no check is run before the message.
+- A render is only given up on if you gave `--stall`, and wrapup counted that long with no sign of
+  life, and then looked once more and found none. Before the `--done` text, it's only tested that
+  this count doesn't run faster than the clock.
+- The period starts again in full when wrapup sees a changed layer or a `--progress` text, and when
+  writes, reads or processor time go over your allowances or can't be counted. That the first
+  `--done` text restarts it is only tested.
+- Time doesn't count while the renderer is seen to be stopped by a signal, unless wrapup has already
+  decided to give up.
+- Once wrapup has noticed the `--done` text, it only gives up if a layer isn't ready, or if the
+  latest check failed and no layer has changed since. It never gives up in a grace period, or at the
+  look that interrupts one. Noticing a text that comes during the last look is only tested.
+- While the renderer runs, no check is run before the `--done` text.
 - Once a renderer has been killed for stalling, the exit code is never 0. The report only says
-  `stalled` after such a kill, and then says incomplete.
+  `stalled` after such a kill, and then says `incomplete`.
 
 **`--on-hang`**
-- The command is only run when the countdown or the stall period has just said to end the renderer,
-  and before wrapup has begun to end it for a hang, a stall or a request to stop. Its first process
-  has just been seen not to have failed, which is the only other reason that wrapup signals it.
-- Its time limit is the `--check-timeout` that was given. That the wait ends then is only tested.
-- After it's run, the renderer isn't killed as hung or stalled until there has been another look, to
-  which all of the above applies.
+- The command is only run for a renderer that's due to be ended as hung or stalled, whose first
+  process hasn't failed, and before wrapup has begun to end it.
+- It's given your `--check-timeout` as its time limit. That it's killed then is only tested.
+- wrapup looks again after the command, before it kills the renderer as hung or stalled. The rules
+  above apply to that look too.
+
+It isn't proved that the command leaves the outcome alone, and it doesn't always. A renderer that
+ends during the command, or just after, is judged by how it ended. So a good frame can be
+`incomplete`, and a stalled render can be `finished`. Attaching a debugger can be enough for that.
 
 **The outcome**
-- An ending is forced only if the renderer was sent SIGKILL, its first process either exited with 0
-  or died of that signal and wasn't seen dead beforehand, and each process from the latest look was
-  then seen to be gone. One that can't be examined isn't gone.
-- The deciding checks run after the ending, on the layers that were given. A layer passes only if
-  its check passed, and it was ready and the same before the first check and after the last. If all
-  of them meet that, all pass.
-- The outcome is a success exactly when the renderer exited with 0 or its ending was forced, and
-  every layer passes.
+- A success always means that every layer passed its final check, after the renderer had ended, and
+  was ready and unchanged from before the first of those checks until after the last.
+- `finished` also means that the renderer's first process exited with 0. How its helpers exited
+  doesn't count.
+- `hung_after_success` also means that wrapup sent SIGKILL, that the first process died of that or
+  exited with 0, and that every process from the last look was then seen to be gone.
+- If wrapup records one of those two endings and every layer passes in that way, the frame is a
+  success. That an exit with 0 is always recorded as one is only tested.
 - The exit code is 0 for a success and 1 for an incomplete render, unless it's 2 because nothing was
-  started or 3 because the report couldn't be saved. With 0 or 1, the last thing saved to
-  `--report` is JSON that has that outcome and says which layers passed. One that says incomplete is
-  saved before the renderer starts. Ending by a signal that wrapup received, in place of a code, is
-  only tested.
-- Before each save, the report's path is compared with every layer's, and nothing is saved if it's
-  found to lead to one. A layer whose path can't be followed doesn't stop the save.
+  started or 3 because the report couldn't be saved. Ending by a signal that wrapup received, in
+  place of a code, is only tested.
+- With 0 or 1, the last report saved has that outcome and says which layers passed. One that says
+  `incomplete` is saved before the renderer starts.
+- No report is saved to a path that's found to lead to a layer's file, and that's looked for before
+  each save. A layer whose path can't be followed doesn't stop the save.
 
 ## What's only tested
 - Gathering the evidence: finding the message, reading /proc to find the renderer's processes, their
@@ -214,6 +219,9 @@ Each proof is about what wrapup saw. Whether it saw everything is in the next se
 - That `--on-hang` does get run, with the right ids, and not after a request to stop; that it's
   killed on time, with what it leaves behind; and that its failure leaves the outcome alone.
 - Relaying output, the log, the report's wording and field names, and signals.
+
+[REVIEWS.md](REVIEWS.md) has cases that these tests miss: writes that go unseen, a hung renderer
+that isn't ended, and an `--on-hang` command whose timeout costs a good frame.
 
 src/main.tests runs the program in simulated time, and test/ runs it on real processes, which needs
 python3, ss and strace. Two rules are checked at run time: a report has one finding for each layer,
