@@ -103,3 +103,83 @@ README.md or NOTES.md allows each of these, but I saw each one, and it could hur
   stalled one is never ended. Try `--stall 1s --on-hang 'kill -USR1 "$1"; sleep 1; kill -STOP "$1"'`
   on one that dumps 3 MB on SIGUSR1.
 - A renderer that goes back to work after `--on-hang`, and hangs again, is ended with no new trace.
+
+## 2027-01-07, a second look, at 6a637c3
+The code is the same as above, and I looked where that review didn't, again as root on real
+processes. `w` and `r.py` are as above, and the bugs are numbered on from there. These were fine:
+- An ignored SIGCHLD, blocked signals, `ulimit -v` and `-f`, and a removed working folder.
+- A log that's a non-blocking pipe or a socket, and `--terminal` with a slow reader.
+- Checks that fail, die, stop or flood with a helper left behind, and limits of centuries.
+- `strace` and `gcore` as `--on-hang`, and SIGTERM with stopped and detached helpers.
+- Deleted and nameless open files, a 12 GB renderer, and the default grace period while other
+  programs fork all the time. Memory and descriptors held steady over two minutes of looks.
+
+### Bugs, worst first
+**5. Ending a renderer that runs under `script` lets it clean up, and the frame is lost.** `script`
+is a usual way to give a renderer a terminal or to record its log. This one removes its output on
+SIGHUP, as it might for any job that's cut off.
+
+    import signal
+    signal.signal(signal.SIGHUP, lambda *_: os.remove("a"))
+    time.sleep(1000)
+
+    w --grace 1s script -qec 'python3 r.py' /dev/null
+
+- Right: `hung_after_success`, with `a` intact. SPEC.md ends a hang "without losing the frame", and
+  NOTES.md says that no process "can clean up after another's death".
+- Seen: the handler ran while wrapup was ending the renderer, and the good frame was deleted, in 8
+  runs of 10. The log said "its file is missing", and the exit code was 1. It was 10 of 10 under
+  `python3 -c 'import pty; pty.spawn(["python3", "r.py"])'`, and also, with no terminal, under
+  `setsid -w sh -c 'timeout 1h python3 r.py; echo over'`. With plain `python3 r.py` it was 0 of 10.
+
+**6. A renderer is killed in the middle of an upload, while it waits in `close`.** With SO_LINGER,
+`close` returns once the other end has taken everything. This sends 3.5 MB at 17 KB a second.
+
+    import struct
+    server = socket.create_server(("127.0.0.1", 0))
+    server.setsockopt(socket.SOL_SOCKET, socket.SO_RCVBUF, 32768)
+    s = socket.create_connection(server.getsockname())
+    def drain(c):
+        while c.recv(20000): time.sleep(1)
+    threading.Thread(target=drain, args=server.accept()[:1], daemon=True).start()
+    s.setsockopt(socket.SOL_SOCKET, socket.SO_LINGER, struct.pack("ii", 1, 600))
+    s.sendall(bytes(3500000)); time.sleep(2); s.close()
+
+    w python3 r.py
+
+- Right: `finished`, after the 210 s that it takes alone (rule 3). That's about twice README.md's
+  9 KB a second, and by NOTES.md a closed connection "counts for as long as its queue drains".
+- Seen: it was killed at 121 s, with `hung_after_success` and exit code 0, so whatever it had to do
+  after `close` is silently skipped. For a quick case, send 2 MB, sleep 0.1 s in `drain`, and give
+  `--grace 2s --write-allowance 65536`. It's killed at 4 s of 12. With no SO_LINGER, and a hang
+  after `close`, wrapup rightly waits for the queue.
+
+**7. A renderer that's done, and hangs in an event loop that keeps waking itself, isn't ended.**
+Event loops commonly do that through an eventfd.
+
+    e = os.eventfd(0)
+    while True: os.eventfd_write(e, 1); os.eventfd_read(e); time.sleep(.0005)
+
+    w python3 r.py
+
+- Right: `hung_after_success` after 2 minutes (rule 6). It writes to no file, pipe or connection,
+  and it's none of the hangs that NOTES.md leaves to the farm.
+- Seen: "the renderer is still writing, so the grace period starts again", and it was still running
+  when I stopped it at 420 s. With a sleep of 2 ms, it's ended at 121 s.
+
+### For the owner to decide
+README.md and NOTES.md don't rule these out, but I saw each one, and it could hurt a user.
+
+- **A launch script that polls hides a stall.** `w --stall 10m sh -c 'sleep 2000 & while kill -0 $!;
+  do sleep 1; done'` was still running after 20 minutes. Each start of `sleep` reads about 7 KB,
+  which adds up to more than the default allowance. README.md warns of a hang that "keeps reading",
+  but an operator wouldn't think of this as one.
+- **Suspending the job during a final check fails a good frame.** I stopped wrapup and all below it
+  for 4 s, with `--check-timeout 3s` and a check of 1.5 s. On resuming, the check "timed out". By
+  default that takes a suspension of 5 minutes. Stopping wrapup alone was fine.
+- **SIGUSR1, SIGUSR2 or SIGXCPU to wrapup's group kills the render,** even if the renderer handles
+  that signal, since it isn't passed on. Some schedulers send those as a warning.
+- A layer that the renderer writes to a stream is always incomplete, as in `w sh -c 'echo END >&3'
+  3> a`, or with `> a`. It's "open for writing" at the final check, in wrapup itself.
+- If SIGKILL hits only the `stet-exec` process between wrapup and the renderer, wrapup reports
+  `incomplete` and exits, but helpers live on. One then overwrote the layer.
