@@ -1,6 +1,7 @@
 # Shared by the scripts, which run the built program, $PROGRAM, each in an empty folder.
 # The stand-in renderers are shell lines, and a good layer is a file whose last line is END.
 
+scripts=$(cd "$(dirname "$0")" && pwd)
 check='test "$(tail -n 1 "$1")" = END'
 done='echo END > a; echo END > b; echo DONE'
 
@@ -25,7 +26,7 @@ wrapup() {
 }
 
 # Runs wrapup on one of network.py's scenes.
-network=$(cd "$(dirname "$0")" && pwd)/network.py
+network=$scripts/network.py
 play() { wrapup --grace 2s --write-allowance 65536 python3 "$network" "$@"; }
 
 # Waits up to 30 s for a file to have something in it.

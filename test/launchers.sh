@@ -19,3 +19,10 @@ begin "the same under setsid and timeout"
 wrapup --grace 1s setsid -w sh -c "timeout 1h $render; echo over"
 expect_outcome 0 hung_after_success
 expect_output DONE
+
+for how in hang spawn fail; do
+  begin "every pair of launchers, and some longer chains: $how"
+  wrapup --grace 1s python3 "$scripts/launchers.py" $how
+  if [ $how = fail ]; then expect_outcome 1 incomplete; else expect_outcome 0 hung_after_success; fi
+  [ ! -s woken ] || die "$(wc -l < woken) reactions, such as $(head -n 1 woken)"
+done
