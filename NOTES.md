@@ -29,6 +29,7 @@
     has sent that renderer any signal.
 12. A command that fails or never returns doesn't cost a good frame its success, and is never waited
     for beyond its time limit.
+13. Ending a hung renderer never lets it remove or change its frame, however it was launched.
 
 Where rules 3 and 6 clash, rule 3 wins, since a lost frame costs more than a held machine.
 
@@ -50,8 +51,8 @@ Where rules 3 and 6 clash, rule 3 wins, since a lost frame costs more than a hel
 - A byte that's sent by `write` counts twice if the other end only takes it after the next look.
 - `ss` is looked for on the PATH and then in /usr/sbin, and gets 10 s. A renderer that holds a
   socket can't be inspected if its TCP tables in /proc can't be read.
-- A hung renderer gets SIGKILL with no SIGTERM first, since a handler might remove its output. All
-  its processes get SIGSTOP just before, so that none can clean up after another's death.
+- A hung or stalled renderer, or a failed one's helpers, get SIGKILL with no SIGTERM first, since a
+  handler might remove the output. They all get SIGSTOP just before, and up to a second to stop.
 - If it's still there after `--kill-timeout`, the render is incomplete.
 - A completion message is matched as exact text anywhere in a stream. It isn't needed for a normal
   finish, but without one a hang is only ended by `--stall`.

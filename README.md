@@ -32,6 +32,12 @@ output when that isn't a terminal, as most C programs do, add `--terminal`. `--h
 wrapup then kills the renderer and all that it started, waits for them to go, and checks every layer
 again. It has to start the renderer itself, and not a client for one, such as `docker run` or `ssh`.
 
+None of the renderer's handlers gets to run, even under `script`, `setsid` or `timeout`. wrapup
+stops every process, and kills them in an order that doesn't let Linux wake one with SIGHUP. That
+can't hold back a process that wrapup may not signal, or the other threads of one that's stuck in
+the kernel. It also takes a terminal's other end to be held outside that terminal's session, and not
+just by a session with a newer terminal.
+
 Any change to a layer's inode, size or modified time will do for step 2, and for the final checks.
 So an old frame passes if it's touched, linked to, or finished by an earlier attempt. If your farm
 minds that, remove old layers first.
@@ -215,6 +221,8 @@ ends during the command, or just after, is judged by how it ended. So a good fra
   a layer's file. So is how seldom the layers are examined, and that a check's time is left out.
 - That a renderer which is done, or has stalled, does get ended in the end, and that one which ends
   by itself first isn't given up on.
+- That no handler runs as the renderer is killed: stopping the processes that are newer than the
+  last look, the order of the kills, and that no other program gets a signal.
 - Reading the command line, and running the renderer and the check with the right arguments.
 - That `--on-hang` does get run, with the right ids, and not after a request to stop; that it's
   killed on time, with what it leaves behind; and that its failure leaves the outcome alone.

@@ -13,8 +13,9 @@ pub fn stat_line(
   child_faults: Int = 78,
   ticks: [Int; 4] = [0; 4],  // its user and system time, and then its children's
   start_time: Int = 27289,
+  group: Int = 2342,
 ) -> Text {
-  "2342 ({name}) {state} {parent} 2342 1420 0 -1 {flags} 75 {child_faults} 0 0 "
+  "2342 ({name}) {state} {parent} {group} 1420 0 -1 {flags} 75 {child_faults} 0 0 "
     + "{ticks[0]} {ticks[1]} {ticks[2]} {ticks[3]} 20 0 {threads} 0 {start_time} 0 0 "
     + "18446744073709551615 0 0 0 0 0 0 0 0 65538 1 0 0 17 0 0 0 0 0 0 0 0 0 0 0 0 0 {wait_status}\n"
 }

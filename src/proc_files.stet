@@ -4,10 +4,15 @@
 // The parts of /proc/PID/stat that matter here.
 pub data Status {
   parent: Int,
+  group: Int,
+  session: Int,
+  has_terminal: Bool,
   start_time: Int,
+  is_running: Bool,
   is_exiting: Bool,
   is_dead: Bool,
   is_stopped: Bool,   // by a signal
+  is_trapped: Bool,   // stopped for a debugger
   wait_status: Int,   // 0 unless it has exited and failed
   child_faults: Int,  // the page faults of the children that it has waited for
   own_ticks: Size,    // the user and system time of all its threads
@@ -28,10 +33,15 @@ pub fn parse_status(text: [u8]) -> Status? {
   flags = try fields[6].to_int()
   Status {
     parent: try fields[1].to_int(),
+    group: try fields[2].to_int(),
+    session: try fields[3].to_int(),
+    has_terminal: fields[4] != "0".bytes,
     start_time: try fields[19].to_int(),
+    is_running: fields[0] == "R".bytes,
     is_exiting: is_zombie or (flags & exiting_flag) != 0,
     is_dead: is_zombie and threads <= 1,
     is_stopped: fields[0] == "T".bytes,
+    is_trapped: fields[0] == "t".bytes,
     wait_status: try fields[49].to_int(),
     child_faults: try fields[8].to_int(),
     own_ticks: try sum_of(fields[11], fields[12]),

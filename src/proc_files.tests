@@ -4,10 +4,15 @@ test "no name can be mistaken for a process's other fields" (name: Text) {
   expect parse_status(stat_line(2341, name: "{name}) Z 1 (", threads: 8, ticks: [1, 2, 4, 8]))
     == Status {
       parent: 2341,
+      group: 2342,
+      session: 1420,
+      has_terminal: false,
       start_time: 27289,
+      is_running: false,
       is_exiting: false,
       is_dead: false,
       is_stopped: false,
+      is_trapped: false,
       wait_status: 0,
       child_faults: 78,
       own_ticks: 3,

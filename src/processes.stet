@@ -40,12 +40,10 @@ pub type Survey {
 
 pub fn Survey.empty() -> Survey { Survey {} }
 
-// Surveys everything below the parent of `first`. That parent is the runtime's tracker, which
-// adopts the renderer's orphans and has no other children.
 pub fn Survey.of(first: Int, examines_files: Bool = true) -> Survey {
-  root = status(first) else fail io.Error { path: "/proc/{first}", reason: :missing }
+  tracker = tracker_of(first)
   var survey = Survey { examines_files }
-  for (pid, found) in descendants(root.parent) {
+  for (pid, found) in descendants(tracker, all_visible()) {
     process = ProcessId { pid, start_time: found.start_time }
     survey.statuses[pid] = found
     if found.is_dead {
@@ -59,7 +57,7 @@ pub fn Survey.of(first: Int, examines_files: Bool = true) -> Survey {
     }
   }
 
-  survey.add_tracker(root.parent)
+  survey.add_tracker(tracker)
   survey
 }
 
@@ -115,6 +113,26 @@ pub fn Survey.read_tcp_tables(self) -> List<TcpEntry> {
   entries
 }
 
+// A renderer's living processes, parents first. Finding them needs no right to inspect them.
+pub data Family {
+  members: Map<ProcessId, Status> = Map(),
+  own_groups: Set<Int> = Set(),  // their process groups, except any that a stranger is in
+}
+
+pub fn Family.of(tracker: Int) -> Family {
+  everyone = all_visible()
+  ours = Map.of_pairs(descendants(tracker, everyone))
+  shared = Set.of(everyone.filter(((pid, _)) => not ours.has(pid)).map(((_, other)) => other.group))
+  var family = Family {}
+  for pid, found in ours {
+    if found.is_dead { continue }
+    family.members[ProcessId { pid, start_time: found.start_time }] = found
+    if not shared.has(found.group) { family.own_groups.add(found.group) }
+  }
+
+  family
+}
+
 // Returns none if there's no such process or thread.
 pub fn status(pid: Int) -> Status? {
   parsed("/proc/{pid}/stat", proc_files.parse_status) catch e {
@@ -139,13 +157,19 @@ fn visible_status(pid: Int) -> Status? {
   status(pid) catch io.Error { reason: :denied, .. } { none }
 }
 
-fn descendants(root: Int) -> List<(Int, Status)> {
-  var children = Map<Int, List<(Int, Status)>>()
-  for pid in numbers_in("/proc") {
-    child = visible_status(pid) else continue
-    children.get_or_insert(child.parent, []).push((pid, child))
-  }
+fn all_visible() -> List<(Int, Status)> {
+  numbers_in("/proc").filter_map(pid => (pid, try visible_status(pid)))
+}
 
+// The renderer is everything below the parent of `first`. That parent is the runtime's tracker,
+// which adopts the renderer's orphans and has no other children.
+pub fn tracker_of(first: Int) -> Int {
+  status(first)?.parent else fail io.Error { path: "/proc/{first}", reason: :missing }
+}
+
+// Lists each process after its parent.
+fn descendants(root: Int, everyone: [(Int, Status)]) -> List<(Int, Status)> {
+  var children = everyone.group_by(((_, child)) => child.parent)
   var found = List<(Int, Status)>(), parents: List<Int> = [root]
   while parents.pop() is some(parent) {
     for (pid, child) in children.swap_remove(parent) else [] {
@@ -225,6 +249,10 @@ fn namespace_of(thread: Int, kind: Str) -> Int? {
 }
 
 fn counters_of(pid: Int) -> Counters { parsed("/proc/{pid}/io", proc_files.parse_counters) }
+
+pub fn thread_statuses(pid: Int) -> List<Status> {
+  numbers_in("/proc/{pid}/task").filter_map(thread => status(thread))
+}
 
 // Once the first thread has exited, a process's files and state only show under one of the others.
 fn running_thread(pid: Int) -> (Int, Status)? {

@@ -5,6 +5,7 @@ import tasks
 import unix
 import ./processes { ProcessId, Survey }
 import ./report { say }
+import ./teardown
 import ./verdict { Ending }
 
 pub data Launch { program: Text, arguments: List<Text>, on_terminal: Bool }
@@ -17,7 +18,13 @@ pub data Interrupted {}
 // How long an interrupted renderer has between SIGTERM and SIGKILL.
 pub const time_to_stop = 10s
 
-pub type Renderer { child: exec.Child, pub readonly stdout: Conn, pub readonly stderr: Conn }
+pub type Renderer {
+  child: exec.Child,
+  // This is found at the start. If it were killed, the first process's parent would be init.
+  tracker: Int?,
+  pub readonly stdout: Conn,
+  pub readonly stderr: Conn,
+}
 
 pub fn Renderer.start(launch: Launch) -> Renderer {
   (stdout, its_stdout) = if launch.on_terminal { open_terminal() } else { open_pipe() }
@@ -33,7 +40,10 @@ pub fn Renderer.start(launch: Launch) -> Renderer {
   }
 
   match exec.start(exec.any_program(launch.program, launch.arguments), options) {
-    :started(child) => Renderer { child, stdout, stderr }
+    :started(child) => {
+      tracker: Int? = processes.tracker_of(Exec.pid(child)) catch _ { none }
+      Renderer { child, tracker, stdout, stderr }
+    }
     :not_runnable => fail NotStarted { why: "it isn't a program" }
     :failed(reason) => fail NotStarted { why: "{reason}" }
   }
@@ -80,9 +90,10 @@ pub fn Renderer.wait(self, time: Duration) -> Ending? {
 
   // Waiting only kills what a failed renderer has left behind.
   claim before Exec.signal(_, _, _) { last Renderer.has_failed returned true }
+  claim before Renderer.kill_all(_, _) { last Renderer.has_failed returned true }
 
   // A render that has failed has nothing to wait for, so its helpers mustn't hold the machine.
-  if @has_failed() { _ = Exec.signal(@child, :kill, true) }
+  if @has_failed() { @kill_all([]) }
   match tasks.limit_waits(time, () => exec.wait_for_end(@child)) {
     :exited(code) => :exited(code)
     :killed(signal) => :crashed(signal)
@@ -185,22 +196,12 @@ pub fn Renderer.kill(self, known: [ProcessId], patience: Duration, cause: Cause)
   claim before Log.line(_) { Exec.signal called }
 
   // No process is left running to see another die, and clean up after it.
-  claim before Exec.signal(_, _, _) {
-    every process in known {
-      ProcessControl.signal_exact(process.pid, process.start_time, :stop) called
-    }
-  }
+  claim before Exec.signal(_, _, _) { are_stopped(known) }
+  claim before ProcessControl.signal_group(_, _) { are_stopped(known) }
 
   deadline = Clock.monotonic() + patience
   was_dead = @first_is_dead()
-
-  // This fails for one that has gone, or that couldn't be killed either.
-  for process in known {
-    _ = ProcessControl.signal_exact(process.pid, process.start_time, :stop)
-  }
-
-  // If this fails, the renderer has either just exited or will be found to have survived.
-  _ = Exec.signal(@child, :kill, true)
+  @kill_all(known)
   say("{cause.reason}, so the renderer is being ended")
   ending = @wait(patience) else return cause.ending(has_survived: true)
 
@@ -215,6 +216,19 @@ pub fn Renderer.kill(self, known: [ProcessId], patience: Duration, cause: Cause)
     cause.ending(has_survived: false)
   } else {
     ending
+  }
+}
+
+fn Renderer.kill_all(self, known: [ProcessId]) {
+  teardown.stop_and_kill(@tracker, known)
+
+  // If this fails, the renderer has either just exited or will be found to have survived.
+  _ = Exec.signal(@child, :kill, true)
+}
+
+spec fn are_stopped(known: [ProcessId]) -> Bool {
+  every process in known {
+    ProcessControl.signal_exact(process.pid, process.start_time, :stop) called
   }
 }
 

@@ -46,7 +46,7 @@ pub fn render(plan: Plan, files: Layers) -> Ending {
   // own command.
   claim before Renderer.stop(_) { watch failed _ }
   claim never uses Exec.signal except [Renderer.wait, Renderer.kill, Renderer.stop, Checker.run]
-  claim never uses ProcessControl except [Renderer.kill]
+  claim never uses ProcessControl except [Renderer.wait, Renderer.kill]
   claim never uses Renderer.kill except [watch]
 
   // The command is the plan's, and comes before any attempt to end the renderer.
