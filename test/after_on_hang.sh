@@ -1,0 +1,32 @@
+#!/bin/sh
+# Renderers that end once --on-hang's command has started.
+set -eu
+. "$(dirname "$0")/helpers.sh"
+
+preview='echo END > a; echo END > b; echo first pass'
+wait_for_licence='mkfifo licence; read answer <> licence'
+nudge='kill -USR1 "$1"; sleep 1'
+
+begin "a stalled renderer that exits with 0 on the command's signal"
+wrapup --stall 2s --on-hang "$nudge" --report report sh -c "
+  trap 'exit 0' USR1; $preview; $wait_for_licence"
+expect_stalled
+expect_output 'first pass'
+expect_text report '"stalled":true'
+
+begin "a hung renderer that's aborted for a core"
+wrapup --grace 1s --on-hang 'kill -ABRT "$1"; sleep 1' sh -c "ulimit -c 0; $done; exec sleep 8"
+expect_outcome 0 hung_after_success
+expect_output DONE
+
+begin "a stalled renderer that goes back to work"
+wrapup --stall 2s --on-hang "$nudge" sh -c "
+  trap 'echo END >> a; echo rendered; exit 0' USR1; $preview; $wait_for_licence"
+expect_outcome 0 finished
+expect_output 'first pass' rendered
+
+begin "a hung renderer that goes back to work and fails"
+wrapup --grace 1s --on-hang "$nudge" sh -c "
+  trap 'echo END >> a; exit 70' USR1; $done; $wait_for_licence"
+expect_outcome 1 incomplete
+expect_text err 'exited with code 70'
