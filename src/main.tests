@@ -1228,20 +1228,90 @@ test "a stalled render that gets done during --on-hang succeeds, and its hang is
   })
 }
 
-test "a renderer that exits during --on-hang is judged by its code, once the command returns" {
-  message = each("DONE", "99%")
-  (code, outcome) = each((0, "finished"), (7, "incomplete"))
-  on_farm(() => {
-    on_host(() => fake_proc.add_process(renderer_pid, tracker))
-    Exec.register("/bin/sh", slow_trace, ["trace"])
-    script = Script { code, steps: [:stdout(message), :sleep(30s)] }
-    wrapup = start_render(script, "--grace 20s --stall 9s --on-hang trace")
-    write_layers()
-    wait_for_trace()
-    expect wrapup.wait_for_exit(30s) is none
-    expect wrapup.wait_for_exit(5s) == min(code, 1)
-    expect wrapup.stderr().ends_with("wrapup: {outcome}: the renderer exited with code {code}\n")
-  })
+type Fate = exits_with(u8) | dies_of(Fatal)
+
+table Fatal | signal: unix.SignalKind {
+  abort     | :abrt
+  trap      | :trap
+  kill      | :kill
+}
+
+type Response = nothing | closes_a_layer | changes_a_layer | removes_a_layer | says_done
+
+// A renderer that's to end after the command has returned is kept until then by a large dump.
+fn expect_judged(cause: Cause, response: Response, fate: Fate, is_after_command: Bool) {
+  started_at = if cause is :hang { 24s } else { 12s }  // The command has started by then.
+  ends_at = started_at + if is_after_command { 32s } else { 10s }
+  var steps: List<ScriptStep> = [:stdout(if cause is :hang { "DONE" } else { "99%" })]
+  steps.push(:sleep(ends_at))
+  if response is :says_done { steps.push(:stdout("DONE")) }
+  if fate is :dies_of(_) { steps.push(:sleep(1h)) }
+  script = Script { steps, code: if fate is :exits_with(code) { code } else { 0 } }
+
+  on_host(() => fake_proc.add_process(renderer_pid, tracker))
+  Exec.register("/bin/sh", slow_trace, ["trace"])
+  wrapup = start_render(script, "--grace 20s --stall 9s --on-hang trace --report report.json")
+  write_layers()
+  if cause is :stall {
+    on_host(() => fake_proc.open_file(renderer_pid, 5, "depth.exr", true))
+  }
+
+  pass_time(started_at)
+  expect traces().size == 1
+  if is_after_command {
+    on_host(() => fake_proc.set_written(renderer_pid, 2_000_000))
+  }
+
+  match response {
+    :nothing | :says_done => {}
+    :closes_a_layer => on_host(() => fake_proc.close_file(renderer_pid, 5))
+    :changes_a_layer => write_file("depth.exr", "DEPTH")
+    :removes_a_layer => on_host(() => io.remove("beauty.exr"))
+  }
+
+  pass_time(ends_at - started_at)
+  if fate is :dies_of(fatal) {
+    on_host(() => { _ = ProcessControl.signal(renderer_pid, fatal.signal) })
+  }
+
+  if not is_after_command { expect wrapup.wait_for_exit(15s) is none }  // It waits for the command.
+  went_back_to_work =
+    response is :changes_a_layer | :removes_a_layer or (response is :says_done and cause is :stall)
+  (outcome, reason) = if went_back_to_work {
+    match fate {
+      :exits_with(code) => (
+        if code == 0 and response is not :removes_a_layer { "finished" } else { "incomplete" },
+        "exited with code {code}",
+      )
+      :dies_of(fatal) => ("incomplete", "died of signal {fatal.signal.number}")
+    }
+  } else if cause is :hang {
+    ("hung_after_success", "hung after its work was done, and was ended")
+  } else {
+    ("incomplete", "stalled, and was ended")
+  }
+
+  expect wrapup.wait_for_exit(10s) == if outcome == "incomplete" { 1 } else { 0 }
+  expect wrapup.stderr().ends_with("wrapup: {outcome}: the renderer {reason}\n")
+  report = read_file("report.json") else panic("it's saved before the render")
+  expect report.contains(`"stalled":true`) == (cause is :stall and not went_back_to_work)
+}
+
+test "unless a renderer goes back to work, how it ends after --on-hang starts doesn't matter" (
+  cause: Cause,
+  response: Response,
+  fate: Fate,
+  is_after_command: Bool,
+) {
+  sim.set_max_delay(0ms)  // The renderer's script has to keep in step with the command.
+  on_farm(() => expect_judged(cause, response, fate, is_after_command))
+}
+
+test "a stalled renderer that answers --on-hang and exits with 0 only finishes if it did more work" {
+  response = each(Response.all)
+  is_after_command = each(false, true)
+  sim.set_max_delay(0ms)
+  on_farm(() => expect_judged(:stall, response, :exits_with(0), is_after_command))
 }
 
 test "a forced ending waits for a helper that was started during --on-hang" {
