@@ -1,11 +1,7 @@
 # Notes
 
 ## Open questions
-- wrapup can't tell a renderer that the `--on-hang` command ended from one that ended by itself, so
-  it judges both by how they ended. A good frame is then incomplete if the command's signal kills
-  its renderer, and a stalled render has finished if that signal makes it exit with 0 and its early
-  images pass. Should the outcome be settled when the command starts instead? That would fail a
-  render that wakes up and really finishes.
+None.
 
 ## Rules that must always hold
 1. A completion message alone never gets my renderer ended. Every layer also has to be written,
@@ -30,12 +26,14 @@
 12. A command that fails or never returns doesn't cost a good frame its success, and is never waited
     for beyond its time limit.
 13. Ending a hung renderer never lets it remove or change its frame, however it was launched.
+14. Unless a renderer goes back to work, how it ends after `--on-hang` starts doesn't change the
+    outcome. README.md says what counts as going back to work.
 
 Where rules 3 and 6 clash, rule 3 wins, since a lost frame costs more than a held machine.
 
 ## Other rules
 - A renderer that exits with a code other than 0, or dies of a signal that wrapup didn't send, is
-  incomplete even if every layer passes.
+  incomplete even if every layer passes, unless rule 14 applies.
 - Without `--stall`, a hang with a bad, missing or open layer is left to the farm's time limit.
 - So may these hangs be, since rule 3 wins. `--stall` only ends the third, as incomplete:
   - Without root, one that keeps starting detached helpers. Only root may read what such a helper
@@ -77,7 +75,13 @@ Where rules 3 and 6 clash, rule 3 wins, since a lost frame costs more than a hel
 - A stop by a signal during the command doesn't put off giving up, since a debugger that's killed
   may leave one behind. If there was also a sign of life, it pauses the new period as usual.
 - The command is still waited for if the renderer exits or fails meanwhile, and a failed one's
-  helpers are left until then.
+  helpers are left until then. While it still counts as hung, they're left to the grace period too,
+  since a success mustn't cut off their writes or uploads.
+- For rule 14, any change to a layer's file will do, even a `touch` or a `chmod`. Closing one isn't
+  a change, and nor is failing to examine it. A command that couldn't be started doesn't count.
+- Rule 8 outranks rule 14: a renderer that was traced as hung, and is later given up on, is
+  incomplete however it ends.
+- A renderer that's judged by rule 14 has no exit code in the report. The log says how it ended.
 - At its time limit, or on a request to stop, the command gets SIGKILL with no SIGTERM first. Time
   for which the log's reader holds it up counts toward that limit.
 - Its failure is logged after the next look and any kill, so that a full log can't put those off.

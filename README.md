@@ -45,7 +45,7 @@ minds that, remove old layers first.
 | Outcome | Meaning | Exit code |
 |-|-|-|
 | `finished` | The renderer exited with 0, and every layer then passed | 0 |
-| `hung_after_success` | wrapup ended it, and every layer then passed | 0 |
+| `hung_after_success` | wrapup ended it, or it ended after `--on-hang`, and every layer then passed | 0 |
 | `incomplete` | Anything else | 1 |
 
 The outcome is logged on standard error, and `--report` saves it as JSON with each layer's result.
@@ -133,9 +133,14 @@ ends. If it fails or times out, the log says so, and the outcome is the same. It
 renderer that has exited or crashed, and a request to stop neither runs it nor waits for it.
 
 The renderer is left running, so the command can ask it for a dump of its own. Give that time to
-come, as in `--on-hang 'kill -USR1 "$1"; sleep 5'`. **Don't send a signal that ends the renderer.**
-One that ends during the command is judged as if it had done so by itself: a death makes a good
-frame incomplete, and an exit with 0 lets a stalled render's early images pass.
+come, as in `--on-hang 'kill -USR1 "$1"; sleep 5'`. It may also end it, as SIGABRT does for a core.
+
+Once the command has started, and after it has returned too, a renderer that ends with any code or
+signal is judged as if wrapup had ended it, for the reason that the command was last run. So a hung
+one is `hung_after_success` if every layer passes, and a stalled one is `incomplete` and `stalled`.
+That lapses if a layer's file has changed since the command last started, or the first `--done` text
+has come since. The renderer then went back to work, and is judged by how it ended. **So a stalled
+renderer that answers the command by saving an early image and exiting with 0 can still pass.**
 
 wrapup doesn't look at the renderer while the command runs, but does once more afterward. If it has
 gone back to work, or its dump was over an allowance, the grace or stall period starts again. The

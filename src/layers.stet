@@ -56,6 +56,25 @@ pub fn Layers.new(layers: [Layer]) -> Layers {
 
 pub fn Layers.list(self) -> List<Layer> { @expected.map(expected => expected.layer) }
 
+// What was at a layer's path at one moment, whether or not it was ready.
+pub type Version = absent | present(Stamp) | unknown
+
+pub fn Layers.versions(self) -> List<Version> {
+  @expected.map(expected => {
+    found = file_details.metadata(expected.layer.path, true) catch _ { return :unknown }
+    if found is some(file) { :present(stamp(file)) } else { :absent }
+  })
+}
+
+// A file that couldn't be examined isn't known to have changed.
+pub fn Layers.have_changed_since(self, earlier: [Version]) -> Bool {
+  for at, now in @versions() {
+    if now != earlier[at] and now is not :unknown and earlier[at] is not :unknown { return true }
+  }
+
+  false
+}
+
 // Returns each layer's state, in the order of `list`. Only compare looks that share their `events`.
 pub fn Layers.look(
   self,

@@ -1314,6 +1314,41 @@ test "a stalled renderer that answers --on-hang and exits with 0 only finishes i
   on_farm(() => expect_judged(:stall, response, :exits_with(0), is_after_command))
 }
 
+test "a first process that dies during --on-hang leaves its helpers to the grace period, or to none" {
+  has_changed = each(false, true)
+  on_farm(() => {
+    wrapup = start_traced(:hang, slow_trace)
+    on_host(() => fake_proc.add_process(202, tracker))
+    wait_for_trace()
+    on_host(() => {
+      fake_proc.set_status(renderer_pid, fake_proc.stat_line(tracker, "Z", wait_status: 6))
+      fake_proc.set_written(202, 2_000_000)
+    })
+
+    if has_changed { write_file("depth.exr", "DEPTH") }
+    expect_left_alone(29.8s)
+    pass_time(1s)
+    expect was_killed() == has_changed
+    if has_changed { return }
+    expect_left_alone(19s)
+    expect wrapup.wait_for_exit(1m) is none  // The helper has to go first.
+    expect was_killed()
+  })
+}
+
+test "a layer that can't be examined as the renderer ends doesn't count as new work" {
+  on_farm(() => {
+    on_host(() => fake_proc.add_process(renderer_pid, tracker))
+    Exec.register("/bin/sh", slow_trace, ["trace"])
+    wrapup = start_render(Script { steps: [:sleep(20s)] }, "--stall 9s --on-hang trace")
+    write_layers()
+    wait_for_trace()
+    main_host().edit_disk(disk => { disk.denied = ["depth.exr"] })
+    expect wrapup.wait_for_exit(1m) == 1
+    expect wrapup.stderr().ends_with("wrapup: incomplete: the renderer stalled, and was ended\n")
+  })
+}
+
 test "a forced ending waits for a helper that was started during --on-hang" {
   on_farm(() => {
     wrapup = start_traced(:hang, slow_trace, "--kill-timeout 5s")

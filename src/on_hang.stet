@@ -2,9 +2,12 @@
 import exec
 import net { Conn }
 import tasks
+import ./layers { Layers, Version }
 import ./processes { ProcessId }
-import ./renderer { Cause, Renderer }
+import ./relay { Output }
+import ./renderer { Cause, NotStarted, Renderer }
 import ./report { say }
+import ./verdict { Ending }
 
 // A shell line, and the ends of a pipe for all that it prints.
 pub data Hook { command: Text, timeout: Duration, output: Conn, its_output: Conn }
@@ -18,8 +21,12 @@ pub fn Hook.new(command: Str, timeout: Duration) -> Hook {
 pub type OnHang {
   pub readonly hook: read Hook?,
   has_run_for: List<Cause> = [],
+  pub readonly latest: Run? = none,
   problem: Text? = none,
 }
+
+// Why the command was started, and how far the render had got.
+pub data Run { cause: Cause, versions: List<Version>, had_message: Bool }
 
 pub fn OnHang.new(hook: read Hook?) -> OnHang { OnHang { hook } }
 
@@ -28,7 +35,13 @@ pub fn OnHang.new(hook: read Hook?) -> OnHang { OnHang { hook } }
 //
 // It only does that once for each cause. A dump that the command provokes can start the period
 // again, and that mustn't go on for good.
-pub fn OnHang.run_once(edit self, running: Renderer, known: [ProcessId], cause: Cause) -> Bool {
+pub fn OnHang.run_once(
+  edit self,
+  running: Renderer,
+  files: Layers,
+  known: [ProcessId],
+  cause: Cause,
+) -> Bool {
   claim result == (Hook.run called) and Hook.run.calls.size <= 1
   claim if (old @has_run_for).has(cause) { not result }
   claim @has_run_for == if result { old @has_run_for + [cause] } else { old @has_run_for }
@@ -44,8 +57,11 @@ pub fn OnHang.run_once(edit self, running: Renderer, known: [ProcessId], cause: 
       and not pids.is_empty()
   }
 
+  // A render that's given up on mustn't pass for one that hung earlier.
+  if cause is :stall and @latest?.cause == :hang { @latest = none }
   hook = @hook else return false
   if @has_run_for.has(cause) { return false }
+  run = Run { cause, versions: files.versions(), had_message: Output.has_message() }
 
   // A look can be slow, and a request to stop only arrives at a wait.
   if tasks.sleep(1ms) is not :woke { return false }
@@ -53,12 +69,34 @@ pub fn OnHang.run_once(edit self, running: Renderer, known: [ProcessId], cause: 
   if pids.is_empty() or running.may_have_failed() { return false }
 
   @has_run_for.push(cause)
-  problem = hook.run(pids)
+  problem = hook.run(pids) catch NotStarted(e) {
+    @problem = "didn't start: {e.why}"
+    return true
+  }
+
+  @latest = run
   if not tasks.is_canceled() { @problem = problem }
   true
 }
 
-// Returns what went wrong, if anything did.
+// Says that the command was last run for this cause, and the renderer hasn't gone back to work.
+pub fn OnHang.has_settled(self, cause: Cause, files: Layers) -> Bool {
+  run = @latest else return false
+  run.cause == cause
+    and Output.has_message() == run.had_message
+    and not files.have_changed_since(run.versions)
+}
+
+// Nothing shows whether the command ended a renderer, so one that ends after it has started is
+// taken to have been ended by wrapup. Call this once all of its output has been read.
+pub fn OnHang.judge(self, ending: Ending, files: Layers) -> Ending {
+  cause = @latest?.cause else return ending
+  if ending is not :exited(_) | :crashed(_) or not @has_settled(cause, files) { return ending }
+  say("{ending.describe()} after the --on-hang command began, which counts as being ended")
+  cause.ending(has_survived: false)
+}
+
+// Returns what went wrong, if anything did once it had started.
 fn Hook.run(self, pids: [Int]) -> Text? {
   words: List<Text> = ["-c", "--", @command, "on-hang"]
   shell = exec.any_program("/bin/sh", words + pids.map(pid => "{pid}"))
@@ -67,8 +105,8 @@ fn Hook.run(self, pids: [Int]) -> Text? {
   // Dropping the child kills it, and all that it started.
   tasks.limit_waits(@timeout, () => match exec.start(shell, options) {
     :started(child) => problem_with(exec.wait_for_end(child))
-    :not_runnable => "didn't start: /bin/sh isn't a program"
-    :failed(reason) => "didn't start: {reason}"
+    :not_runnable => fail NotStarted { why: "/bin/sh isn't a program" }
+    :failed(reason) => fail NotStarted { why: "{reason}" }
   })
 }
 

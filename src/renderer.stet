@@ -73,7 +73,8 @@ fn open_terminal() -> (Conn, Conn) {
 }
 
 // Waits for all of its processes to end. Returns none if some are still running after that time.
-pub fn Renderer.wait(self, time: Duration) -> Ending? {
+// Unless a failure `is_excused`, it kills the helpers of a first process that has failed.
+pub fn Renderer.wait(self, time: Duration, is_excused: Bool = false) -> Ending? {
   claim if succeeds { result is not some(:forced | :survived | :stalled(_)) }
   claim if fails { tasks.Tasks.canceled returned true }
   claim if succeeds {
@@ -90,10 +91,10 @@ pub fn Renderer.wait(self, time: Duration) -> Ending? {
 
   // Waiting only kills what a failed renderer has left behind.
   claim before Exec.signal(_, _, _) { last Renderer.has_failed returned true }
-  claim before Renderer.kill_all(_, _) { last Renderer.has_failed returned true }
+  claim before Renderer.kill_all(_, _) { not is_excused and last Renderer.has_failed returned true }
 
   // A render that has failed has nothing to wait for, so its helpers mustn't hold the machine.
-  if @has_failed() { @kill_all([]) }
+  if not is_excused and @has_failed() { @kill_all([]) }
   match tasks.limit_waits(time, () => exec.wait_for_end(@child)) {
     :exited(code) => :exited(code)
     :killed(signal) => :crashed(signal)
@@ -138,8 +139,8 @@ fn Renderer.first_is_dead(self) -> Bool {
 
 // Returns once it has ended or its first process has failed, or if the task is canceled. It leaves
 // the rest to `wait`.
-pub fn Renderer.wait_for_end_or_failure(self, look_interval: Duration) {
-  while not @has_failed() and not tasks.is_canceled() {
+pub fn Renderer.wait_for_end_or_failure(self, look_interval: Duration, is_excused: Bool) {
+  while (is_excused or not @has_failed()) and not tasks.is_canceled() {
     answer = tasks.limit_waits(look_interval, () => Exec.wait_without_reaping(@child))
     if answer is not :timed_out { return }
   }
@@ -166,7 +167,7 @@ pub table Cause | reason: Str {
   stall         | "the stall period has passed with no sign of life"
 }
 
-fn Cause.ending(self, has_survived: Bool) -> Ending {
+pub fn Cause.ending(self, has_survived: Bool) -> Ending {
   if self is :stall { :stalled(has_survived) } else if has_survived { :survived } else { :forced }
 }
 
@@ -190,7 +191,7 @@ pub fn Renderer.kill(self, known: [ProcessId], patience: Duration, cause: Cause)
 
   claim before Renderer.first_is_dead(_) { Exec.signal never called }
   claim before Exec.signal(_, signal, whole_group) { signal is :kill and whole_group }
-  claim before Renderer.wait(_, _) { Exec.signal called }
+  claim before Renderer.wait(_, _, _) { Exec.signal called }
 
   // A full log can't put off the kill.
   claim before Log.line(_) { Exec.signal called }

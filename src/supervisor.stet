@@ -72,8 +72,8 @@ pub fn render(plan: Plan, files: Layers) -> Ending {
   }
 
   var on_hang = OnHang.new(hook)
-  ending = with Output = Progress.new() {
-    relaying(
+  with Output = Progress.new() {
+    ending = relaying(
       running,
       plan,
       hook,
@@ -82,10 +82,10 @@ pub fn render(plan: Plan, files: Layers) -> Ending {
         :interrupted
       },
     )
-  }
 
-  on_hang.log_problem()
-  ending
+    on_hang.log_problem()
+    on_hang.judge(ending, files)
+  }
 }
 
 // Relays the renderer's output for as long as `work` takes. A cancel only reaches `work`, which can
@@ -148,7 +148,7 @@ fn watch(running: Renderer, plan: Plan, files: Layers, edit on_hang: OnHang) -> 
   }
 
   // The command is only run for a renderer that's due to be ended in one of those ways.
-  claim before OnHang.run_once(_, _, known, cause) {
+  claim before OnHang.run_once(_, _, _, known, cause) {
     last Renderer.survey returned survey and known == survey.processes() and match cause {
       :hang => Output.has_message returned true
         and last Observer.check returned true
@@ -245,7 +245,7 @@ fn watch(running: Renderer, plan: Plan, files: Layers, edit on_hang: OnHang) -> 
     elapsed = observer.count_time()
     if on_guard.has_stalled(observer.survey, written, elapsed, may_be_done: false)
         and not Output.has_message() {
-      if on_hang.run_once(running, observer.survey.processes(), :stall) { continue }
+      if on_hang.run_once(running, files, observer.survey.processes(), :stall) { continue }
       return running.kill(observer.survey.processes(), plan.kill_timeout, :stall)
     }
 
@@ -267,7 +267,10 @@ fn watch(running: Renderer, plan: Plan, files: Layers, edit on_hang: OnHang) -> 
     invariant if watchdog is not none { Observer.count_time.calls.size == looks_used() }
     invariant identical(on_hang.hook, old on_hang.hook)
 
-    if running.wait(look_interval) is some(ending) { return ending }
+    // A failure that won't spoil the frame mustn't cut off a helper that's still writing or
+    // sending.
+    is_excused = on_hang.has_settled(:hang, files)
+    if running.wait(look_interval, is_excused) is some(ending) { return ending }
     look = observer.look(running, files, edit events)
     was_done = countdown.may_be_done()
     step = countdown.observe(look)
@@ -277,7 +280,7 @@ fn watch(running: Renderer, plan: Plan, files: Layers, edit on_hang: OnHang) -> 
     if step is not :end_renderer
         and edit watchdog is some(on_guard)
         and on_guard.has_stalled(observer.survey, look.written, look.elapsed, may_be_done) {
-      if on_hang.run_once(running, observer.survey.processes(), :stall) { continue }
+      if on_hang.run_once(running, files, observer.survey.processes(), :stall) { continue }
       return running.kill(observer.survey.processes(), plan.kill_timeout, :stall)
     }
 
@@ -288,9 +291,9 @@ fn watch(running: Renderer, plan: Plan, files: Layers, edit on_hang: OnHang) -> 
         observer.note_estimates()
       }
       :restart_grace => observer.note_activity(look.written)
-      :check_layers => countdown.record_check(observer.check(running, plan, files))
+      :check_layers => countdown.record_check(observer.check(running, plan, files, is_excused))
       :end_renderer => {
-        if on_hang.run_once(running, observer.survey.processes(), :hang) { continue }
+        if on_hang.run_once(running, files, observer.survey.processes(), :hang) { continue }
         return running.kill(observer.survey.processes(), plan.kill_timeout, :hang)
       }
     }
@@ -414,7 +417,13 @@ fn Observer.note_activity(edit self, written: Size?) {
 
 // Returns whether every layer passes. It gives up if the renderer exits or fails, since the checks
 // that count then have to start from scratch.
-fn Observer.check(edit self, running: Renderer, plan: Plan, files: Layers) -> Bool {
+fn Observer.check(
+  edit self,
+  running: Renderer,
+  plan: Plan,
+  files: Layers,
+  is_excused: Bool,
+) -> Bool {
   claim if result { Observer.check_each returned true }
   claim before Observer.check_each(_, checker, checked) {
     checker == plan.checker and identical(checked, files)
@@ -426,7 +435,7 @@ fn Observer.check(edit self, running: Renderer, plan: Plan, files: Layers) -> Bo
 
   all_passed = tasks.cancel_when(
     () => @check_each(plan.checker, files),
-    () => running.wait_for_end_or_failure(look_interval),
+    () => running.wait_for_end_or_failure(look_interval, is_excused),
   )
 
   if all_passed {

@@ -2,6 +2,7 @@
 
 pub type Outcome = finished | hung_after_success | incomplete
 
+// One that ends after `--on-hang` has started may count as `forced` or `stalled` instead.
 pub type Ending =
   | exited(Int)                  // It exited by itself, with this code.
   | crashed(Int)                 // It died of this signal, which wrapup didn't send.

@@ -30,3 +30,15 @@ wrapup --grace 1s --on-hang "$nudge" sh -c "
   trap 'echo END >> a; exit 70' USR1; $done; $wait_for_licence"
 expect_outcome 1 incomplete
 expect_text err 'exited with code 70'
+
+begin "a stalled renderer whose last act is to say that it's done"
+wrapup --stall 1s --on-hang 'kill -USR1 "$1"' sh -c "
+  trap 'echo DONE; exit 0' USR1; $preview; $wait_for_licence"
+expect_outcome 0 finished
+
+begin "a launch script that's aborted, and whose helper then uploads"
+wrapup --grace 2s --write-allowance 65536 --on-hang 'kill -ABRT "$1"; echo > licence; sleep 1' sh -c "
+  ulimit -c 0; $done
+  ($wait_for_licence; mkdir upload; cd upload; exec python3 '$network' upload) & wait"
+expect_outcome 0 hung_after_success
+[ -e upload/survived ] || die "it was ended early"
