@@ -3,7 +3,7 @@
 set -eu
 . "$(dirname "$0")/helpers.sh"
 
-for scene in idle stuck keep_alive; do
+for scene in idle stuck stuck_lingering keep_alive; do
   begin "a hang with a connection: $scene"
   play $scene
   expect_outcome 0 hung_after_success

@@ -5,7 +5,7 @@ usage: network.py SCENE [ADDRESS [PORT]]
 A scene that has work to finish makes the file "survived" when it's over. If nothing ends the
 renderer, it exits 15 seconds later, and so counts as finished.
 """
-import os, socket, sys, threading, time
+import os, socket, struct, sys, threading, time
 
 scene, address = (sys.argv[1:] + ["127.0.0.1"])[:2]
 listener = socket.socket(socket.AF_INET6 if ":" in address else socket.AF_INET)
@@ -74,10 +74,34 @@ def paced():
 def closed():
     """All of it fits in the send queue, which drains after the socket has been closed."""
     with connect() as connection:
-        time.sleep(1)
-        connection.setblocking(False)
-        queued = connection.send(frame)
+        queued = fill(connection)
     receive(queued)
+
+
+def close_and_wait(connection):
+    """With SO_LINGER, close returns once the other end has taken everything."""
+    connection.setsockopt(socket.SOL_SOCKET, socket.SO_LINGER, struct.pack("ii", 1, 12))
+    connection.close()
+
+
+def fill(connection):
+    time.sleep(1)
+    connection.setblocking(False)
+    return connection.send(frame)
+
+
+def lingering():
+    connection = connect()
+    queued = fill(connection)
+    in_thread(lambda: receive(queued))
+    close_and_wait(connection)
+
+
+def stuck_lingering():
+    connection = connect()
+    fill(connection)
+    close_and_wait(connection)
+    sys.exit()
 
 
 def idle():

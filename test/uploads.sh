@@ -24,6 +24,10 @@ begin "an upload that goes on after its socket is closed"
 play closed
 expect_ended_after_work
 
+begin "an upload that the renderer waits for in close"
+play lingering
+expect_ended_after_work
+
 begin "sending and logging, which only exceed the allowance together"
 play chat_and_log
 expect_ended_after_work

@@ -12,7 +12,11 @@ play upload
 expect_ended_after_work
 expect_text err 'uploads are only estimated'
 
-for scene in stuck keep_alive; do
+begin "an upload that the renderer waits for in close"
+play lingering
+expect_ended_after_work
+
+for scene in stuck stuck_lingering keep_alive; do
   begin "a hang with a connection: $scene"
   play $scene
   expect_outcome 0 hung_after_success
