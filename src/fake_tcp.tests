@@ -6,7 +6,8 @@ import ./fake_proc
 pub data Socket {
   port: Int,
   is_ipv6: Bool = false,
-  is_closed: Bool = false,
+  is_shut_down: Bool = false,  // Nothing more can be queued, as after a call to close.
+  is_closed: Bool = false,     // That call has returned.
   queued: Int = 0,
   delivered: Int = 0,
   received: Int = 0,
@@ -46,7 +47,8 @@ fn table_of(sockets: [Socket]) -> Text {
   var text = "  sl  local_address rem_address   st tx_queue rx_queue tr tm->when retrnsmt   uid\n"
   for at, socket in sockets {
     host = if socket.is_ipv6 { "00000000000000000000000001000000" } else { "0100007F" }
-    text.add("   {at}: {host}:{socket.port.hex(4)} {host}:01BB 01 ")
+    state = if socket.is_shut_down or socket.is_closed { "04" } else { "01" }
+    text.add("   {at}: {host}:{socket.port.hex(4)} {host}:01BB {state} ")
     text.add("{socket.queued.hex(8)}:{socket.received.hex(8)} 00:00000000 00000000  1000        0 ")
     text.add("{socket.inode()} 2 000000005c0b89a4 20 0 0 12 8     \n")
   }

@@ -634,6 +634,55 @@ test "a connection that the renderer has closed counts while it drains, and a st
   })
 }
 
+// What happens to an upload's connection. A busy machine's table can skip it at one look.
+type Turn = goes_on | is_shut_down | lingers | is_closed | is_skipped
+type Turns = List<Turn> where it.size <= 4
+
+test "whatever becomes of its socket, an upload is left alone for just as long as it moves" (
+  turns: Turns,
+  has_ss: Bool,
+) {
+  sim.set_max_delay(0ms)  // A skip has to last for one look.
+  on_farm(() => {
+    _ = start_hang_with_sockets()
+    for program in ["ss", "/usr/sbin/ss"] { Exec.register(program, Script { code: 1 }) }
+    var upload = sockets_at_start[2], is_held = true
+    for turn in turns + [:goes_on, :goes_on] {
+      if turn is :is_skipped {
+        show_tables([])
+        pass_time(look)
+      }
+
+      if turn is :is_shut_down | :lingers { upload.is_shut_down = true }
+      if turn is :is_closed { upload.is_closed = true }
+      if turn is :lingers | :is_closed and replace(edit is_held, false) {
+        on_host(() => fake_proc.close_file(202, upload.port))
+      }
+
+      upload.queued -= 6
+      upload.delivered += 6
+      if has_ss { show_sockets([upload]) } else { show_tables([upload]) }
+      expect_left_alone(15s)
+    }
+
+    pass_time(6s)
+    expect was_killed()
+  })
+}
+
+test "a connection that the renderer has handed to another program no longer counts" {
+  on_farm(() => {
+    _ = start_hang_with_sockets()
+    on_host(() => fake_proc.close_file(202, 72))
+    for second in 1..=21 {
+      show_sockets([Socket { port: 72, queued: 9000 - second * 6, delivered: second * 6 }])
+      pass_time(1s)
+    }
+
+    expect was_killed()
+  })
+}
+
 test "an idle connection that a listing skips isn't counted afresh when it's back" {
   is_in_tables = each(false, true)
   on_farm(() => {
