@@ -8,7 +8,7 @@ None.
    closed and passed by the checking command, or else the render has to have stalled (rule 7).
 2. Any write that's seen to an expected file starts the grace period again, in full.
 3. A renderer that's still writing elsewhere, or that can't be inspected, isn't ended. That includes
-   one that's seen to be sending more than the allowance over TCP.
+   one that's seen to be sending more than the allowance over TCP, even while it waits in `close`.
 4. A forced ending is a success only if every layer passes its check after the renderer, and all
    that it started, is gone.
 5. A frame that's missing or damaged is never reported as a success. A layer counts only if its file
@@ -45,7 +45,7 @@ Where rules 3 and 6 clash, rule 3 wins, since a lost frame costs more than a hel
   - One that writes to a file whose path is over 4,096 bytes long, and so can't be inspected.
 - A connection counts whoever is at the other end, even the renderer itself, and whoever sends on
   it, if the renderer shares the socket with another program. After it's closed, it counts for as
-  long as its queue drains.
+  long as its queue drains. One that's handed to another program stops counting.
 - A byte that's sent by `write` counts twice if the other end only takes it after the next look.
 - `ss` is looked for on the PATH and then in /usr/sbin, and gets 10 s. A renderer that holds a
   socket can't be inspected if its TCP tables in /proc can't be read.

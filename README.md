@@ -56,7 +56,8 @@ couldn't be saved.
 Bytes that the renderer's processes send over TCP, on IPv4 or IPv6, count once the other end has
 taken them. So an idle or stuck connection doesn't count, and nor does what the renderer receives or
 other programs send. An upload has to move more than the allowance in each grace period, which by
-default is about 9 KB a second. None of this needs root.
+default is about 9 KB a second. A connection that's been closed counts while its queue drains, which
+covers a renderer that waits for that with SO_LINGER. None of this needs root.
 
 The exact count comes from `ss`, so **install iproute2 on the farm's machines**. While a renderer
 that's done holds a connection, wrapup runs `ss` at each look, and with `--stall` it does so from
@@ -72,8 +73,9 @@ look: one that the network keeps up with, or a steady one with a small send buff
   Without root, that's also missed for as long as the helper stays a zombie.
 - Those of a helper that /proc hides, such as a setuid one when it's mounted with `hidepid`.
 - Those through a mapping of a file in memory (tmpfs).
-- What's sent on a connection that opens and closes between two looks, or in the last 250 ms of one
-  that closes with nothing queued. Uploads by UDP, such as QUIC, usually aren't seen either.
+- What's sent on a connection that no look finds open, even if `close` then waits for it, or in the
+  last 250 ms of one that closes with nothing queued. There are no looks during the checks, or
+  before the message without `--stall`. Uploads by UDP, such as QUIC, usually aren't seen either.
 - Whether a `write` went to a socket. So as not to count a byte twice, a look that finds both sent
   bytes and writes to tmpfs, a device or the renderer's own pipes counts just the larger. Writes to
   a disk and to its output do add to what's sent.

@@ -108,8 +108,9 @@ pub fn parse_writable_mappings(text: [u8]) -> List<Int>? {
 }
 
 // A line of /proc/PID/net/tcp or tcp6. `queued` is the bytes that the other end hasn't yet taken.
-// `ends` has both addresses, and `inode` is 0 once the socket has been closed.
-pub data TcpEntry { inode: Int, ends: List<u8>, queued: Size }
+// `ends` has both addresses. Nothing more can be queued once it `is_shut_down`, as by `close`, and
+// `inode` is 0 once that call has returned.
+pub data TcpEntry { inode: Int, ends: List<u8>, queued: Size, is_shut_down: Bool }
 
 // Leaves out sockets that are listening or still connecting, whose queues don't hold data.
 pub fn parse_tcp_table(text: [u8]) -> List<TcpEntry>? {
@@ -124,12 +125,15 @@ pub fn parse_tcp_table(text: [u8]) -> List<TcpEntry>? {
       inode: try inode.to_int(),
       ends: concat([local, remote]),
       queued: try Size.of(try queued.parse_digits(16)),
+      is_shut_down: state != established.bytes and state != closed_by_peer.bytes,
     })
   }
 
   entries
 }
 
+const established = "01"
+const closed_by_peer = "08"
 const listening = "0A"
 const connecting = "02"
 

@@ -66,7 +66,8 @@ test "a TCP table gives each connection's send queue" {
   ].join("\n")
 
   ends = copy "0100007F:E8300100007F:8CC1".bytes
-  expect parse_tcp_table(listing) == [TcpEntry { inode: 3958, ends, queued: 142251 }]
+  expect parse_tcp_table(listing)
+    == [TcpEntry { inode: 3958, ends, queued: 142251, is_shut_down: false }]
 }
 
 expect parse_tcp_table("sl\n0: nonsense\n") is none

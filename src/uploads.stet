@@ -9,7 +9,11 @@ pub type Uploads {
 }
 
 // The latest that's known of a connection's send queue, and of all that the other end has taken.
-data Connection { ends: List<u8>, queued: Size = 0, delivered: Size = 0 }
+data Connection { ends: List<u8>, queued: Size = 0, delivered: Size = 0, looks_missed: Int = 0 }
+
+// A busy machine's tables can skip a connection, so one that's been closed is only forgotten after
+// this many looks in a row without it.
+const looks_to_forget = 4
 
 pub fn Uploads.new() -> Uploads { Uploads {} }
 
@@ -38,17 +42,22 @@ fn Uploads.count_open(edit self, entries: [TcpEntry], held: Set<Int>) -> i128 {
 }
 
 // The kernel goes on sending what was queued when a socket was closed, which can be megabytes.
+// With SO_LINGER the renderer waits for that, though it no longer holds the socket.
 fn Uploads.count_closed(edit self, entries: [TcpEntry], held: Set<Int>) -> i128 {
-  closed = Map.of(entries.filter(entry => entry.inode == 0), entry => (entry.ends, entry.queued))
+  closed = Map.of(entries.filter(entry => entry.is_shut_down), entry => (entry.ends, entry.queued))
   var total: i128 = 0
   for inode, edit connection in @connections {
-    if held.has(inode) { continue }
-    left = closed.get(connection.ends) else continue
-    total += max(replace(edit connection.queued, left) - left, 0)
+    if held.has(inode) {
+      connection.looks_missed = 0
+    } else if closed.get(connection.ends) is some(left) {
+      connection.looks_missed = 0
+      total += max(replace(edit connection.queued, left) - left, 0)
+    } else {
+      connection.looks_missed += 1
+    }
   }
 
-  // A busy machine's tables can skip an open one, which mustn't then be counted from its start.
-  @connections.retain((inode, connection) => held.has(inode) or closed.has(connection.ends))
+  @connections.retain((_, connection) => connection.looks_missed < looks_to_forget)
   total
 }
 
