@@ -3,6 +3,48 @@
 set -eu
 . "$(dirname "$0")/helpers.sh"
 
-begin "a splice into a file in memory"
-wrapup --grace 2s --write-allowance 65536 python3 "$scripts/hand_over.py" splice tmpfs
-expect_ended_after_work
+hand_over() {
+  begin "$1 to $2"
+  wrapup --grace 2s --write-allowance 65536 python3 "$scripts/hand_over.py" "$@"
+}
+
+counts() {
+  hand_over "$1" "$2" 5
+  expect_ended_after_work
+}
+
+does_not_count() {
+  hand_over "$1" "$2" 15
+  expect_outcome 0 hung_after_success
+  [ ! -e survived ] || die "it wasn't ended in time"
+}
+
+# Tries one way in each place, side by side.
+try() {
+  expectation=$1 how=$2 started='' failed=0
+  shift 2
+  for place; do
+    $expectation $how $place &
+    started="$started $!"
+  done
+  for pid in $started; do wait $pid || failed=1; done
+  return $failed
+}
+
+try counts write tmpfs memfd sparse allocated log unix_socket
+try counts splice tmpfs memfd sparse allocated
+try counts splice_and_print tmpfs allocated
+try counts splice_at tmpfs memfd sparse
+
+try does_not_count idle allocated unix_socket
+try does_not_count read allocated
+try does_not_count resize tmpfs
+try does_not_count seek_and_mark allocated
+try does_not_count trickle tmpfs
+try does_not_count fallocate log
+
+begin "a splice before the message, with --stall"
+wrapup --stall 2s --cpu-allowance 1m --write-allowance 65536 \
+  sh -c 'python3 "$0" splice tmpfs 5 > /dev/null' "$scripts/hand_over.py"
+expect_stalled
+[ -e survived ] || die "it was ended early"
