@@ -46,6 +46,10 @@ Where rules 3 and 6 clash, rule 3 wins, since a lost frame costs more than a hel
 - A connection counts whoever is at the other end, even the renderer itself, and whoever sends on
   it, if the renderer shares the socket with another program. After it's closed, it counts for as
   long as its queue drains. One that's handed to another program stops counting.
+- A file in memory counts by how much it grows while the renderer holds it open for writing, whoever
+  fills it, unless it's only open to append. Overwriting it counts by how far its offset has moved,
+  but only if the renderer made no `write` meanwhile except to a disk or its output. Before the
+  message, rule 10 only lets these files be examined when the layers are.
 - A byte that's sent by `write` counts twice if the other end only takes it after the next look.
 - `ss` is looked for on the PATH and then in /usr/sbin, and gets 10 s. A renderer that holds a
   socket can't be inspected if its TCP tables in /proc can't be read.

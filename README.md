@@ -72,13 +72,22 @@ look: one that the network keeps up with, or a steady one with a small send buff
 - What a helper wrote since the last look (250 ms), if it ends and its parent ignores SIGCHLD.
   Without root, that's also missed for as long as the helper stays a zombie.
 - Those of a helper that /proc hides, such as a setuid one when it's mounted with `hidepid`.
-- Those through a mapping of a file in memory (tmpfs).
+- What's sent to a Unix socket by `send` or `sendmsg`, as Python's `sendall` does, and what's
+  spliced into one or into a pipe. Linux keeps no count of those, though it does for `write`.
+- Those to a file in memory (tmpfs or a memfd) by a mapping or a `splice`, unless two looks find the
+  file open and it has grown between them. A splice that overwrites one usually counts too, if it
+  moves the file's offset.
 - What's sent on a connection that no look finds open, even if `close` then waits for it, or in the
   last 250 ms of one that closes with nothing queued. There are no looks during the checks, or
   before the message without `--stall`. Uploads by UDP, such as QUIC, usually aren't seen either.
 - Whether a `write` went to a socket. So as not to count a byte twice, a look that finds both sent
   bytes and writes to tmpfs, a device or the renderer's own pipes counts just the larger. Writes to
   a disk and to its output do add to what's sent.
+
+A renderer that hands over its image in one of those ways can be killed partway, and still be
+`hung_after_success`. To prevent that, give a `--done` text that's only printed after the hand-over,
+or a `--grace` that's longer than it takes. Or have the renderer use `write` or a TCP connection on
+the loopback address, or keep a layer open until it's over.
 
 ## Giving up on a stalled render
 With `--stall TIME`, wrapup kills a renderer that shows no sign of life for that long, and all that
@@ -167,7 +176,7 @@ the final image: only your `--done` text and `--check` can tell it from an early
 - The grace period also starts again in full when the renderer has written and sent more than
   `--write-allowance` in it, or its writes can't be counted. Using the processor doesn't restart it.
 - In a grace period, what a look finds written and sent over TCP counts as at least the larger of
-  the two, and at most their sum.
+  the two, and at most their sum. What it finds that files in memory gained besides is added.
 - With `ss`, an open connection counts just what the other end has newly taken. Without it, one
   counts as sending exactly when its send queue has changed.
 - No renderer is killed as hung or stalled if the last look found more than the allowance sent.
@@ -223,7 +232,7 @@ ends during the command, or just after, is judged by how it ended. So a good fra
   open files and their write counters, adding those up, following a layer's link, and counting
   inotify's events.
 - Finding the renderer's connections, reading their counts and queues, following one that's been
-  closed, and adding those up.
+  closed, and adding those up. So is finding its files in memory, and adding up what they gain.
 - Finding the signs of life: processor time, reads, stopped processes, progress texts and changes to
   a layer's file. So is how seldom the layers are examined, and that a check's time is left out.
 - That a renderer which is done, or has stalled, does get ended in the end, and that one which ends

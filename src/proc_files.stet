@@ -73,10 +73,17 @@ pub fn parse_counters(text: [u8]) -> Counters? {
 }
 
 // The parts of /proc/PID/fdinfo/FD that matter here. Before Linux 3.15 it has no mount.
-pub data Descriptor { is_writable: Bool, mount: Int? }
+pub data Descriptor { is_writable: Bool, appends: Bool, offset: Int?, mount: Int? }
+
+const append_flag = 1024  // O_APPEND
 
 pub fn parse_descriptor(text: [u8]) -> Descriptor? {
-  Descriptor { is_writable: try parse_is_writable(text), mount: number_after("mnt_id:", text, 10) }
+  Descriptor {
+    is_writable: try parse_is_writable(text),
+    appends: ((try number_after("flags:", text, 8)) & append_flag) != 0,
+    offset: number_after("pos:", text, 10),
+    mount: number_after("mnt_id:", text, 10),
+  }
 }
 
 fn parse_is_writable(text: [u8]) -> Bool? {
@@ -84,14 +91,20 @@ fn parse_is_writable(text: [u8]) -> Bool? {
   access_mode != 0
 }
 
-// Reads /proc/PID/mountinfo.
-pub fn parse_mount_ids(text: [u8]) -> List<Int>? {
-  var ids = List<Int>()
+// A line of /proc/PID/mountinfo.
+pub data Mount { id: Int, is_in_memory: Bool }
+
+pub fn parse_mounts(text: [u8]) -> List<Mount>? {
+  var mounts = List<Mount>()
   for line in text.split('\n') {
-    if not line.is_empty() { ids.push(try line.cut(' ').0.to_int()) }
+    if line.is_empty() { continue }
+    mounts.push(Mount {
+      id: try line.cut(' ').0.to_int(),
+      is_in_memory: line.contains(" - tmpfs ") or line.contains(" - ramfs "),
+    })
   }
 
-  ids
+  mounts
 }
 
 // Reads /proc/PID/maps, and returns the inodes of the files that can be changed through a mapping.

@@ -41,9 +41,15 @@ expect parse_is_writable("pos:\t0\nflags:\t0100001\nmnt_id:\t32\n") == true
 expect parse_is_writable("pos:\t0\nflags:\t02100002\n") == true
 expect parse_is_writable("pos:\t9\nflags:\t02100000\n") == false
 expect parse_is_writable("") is none
-expect parse_descriptor("flags:\t01\nmnt_id:\t32\n") == Descriptor { is_writable: true, mount: 32 }
-expect parse_descriptor("flags:\t01\n") == Descriptor { is_writable: true, mount: none }
-expect parse_mount_ids("26 32 0:5 / /proc rw\n32 1 8:0 / / rw\n") == [26, 32]
+
+expect parse_descriptor("pos:\t9\nflags:\t02001\nmnt_id:\t32\n")
+  == Descriptor { is_writable: true, appends: true, offset: 9, mount: 32 }
+
+expect parse_descriptor("flags:\t01\n")
+  == Descriptor { is_writable: true, appends: false, offset: none, mount: none }
+
+expect parse_mounts("26 32 0:5 / /dev/shm rw - tmpfs shm rw\n32 1 8:0 / / rw - nfs tmpfs rw\n")
+  == [Mount { id: 26, is_in_memory: true }, Mount { id: 32, is_in_memory: false }]
 
 test "only a shared, writable mapping can change a file" {
   maps = """
@@ -74,5 +80,5 @@ expect parse_tcp_table("sl\n0: nonsense\n") is none
 
 test "no text makes a parser panic" (text: List<u8>) {
   _ = (parse_status(text), parse_counters(text), parse_tcp_table(text))
-  _ = (parse_descriptor(text), parse_mount_ids(text), parse_writable_mappings(text))
+  _ = (parse_descriptor(text), parse_mounts(text), parse_writable_mappings(text))
 }

@@ -1,7 +1,9 @@
 // Finds out from /proc which processes make up the renderer, and what they're doing.
 import file_details
 import io
-import ./proc_files { Counters, Status, TcpEntry }
+import system { FileTime }
+import unix
+import ./proc_files { Counters, Mount, Status, TcpEntry }
 
 // Process ids are reused, but not with the same start time.
 pub data ProcessId { pid: Int, start_time: Int }
@@ -16,19 +18,24 @@ pub fn OpenFiles.has(self, device: Int, inode: Int) -> Bool {
   @by_descriptor.has((device, inode)) or @by_mapping.has(inode)
 }
 
+// A file in tmpfs, or from memfd_create. `bytes` leaves out its holes, and `offset` is the furthest
+// of the descriptors that can write to it.
+pub data MemoryFile { bytes: Int, offset: Int, modified: FileTime }
+
 // A process whose work counts as the renderer's. It has no counters if they can't be read.
 pub data Member { status: Status, counters: Counters? }
 
 // A renderer's processes at one moment.
 pub type Survey {
-  // If not, `open_files` leaves out all that are on a disk.
+  // If not, `open_files` and `memory_files` leave out all that are on a mount.
   pub readonly examines_files: Bool = true,
   pub readonly open_files: OpenFiles = OpenFiles {},
+  pub readonly memory_files: Map<(Int, Int), MemoryFile> = Map(),  // by device and inode
   pub readonly sockets: Set<Int> = Set(),  // the inodes of those that they hold, of any kind
   // One thread in each of their network namespaces. A kernel that has none has just one network.
   networks: Map<Int?, Int> = Map(),
-  spared_mounts: Set<Int> = Set(),
-  mount_namespaces: Set<Int?> = Set(),  // those whose mounts have been spared
+  mounts: Map<Int, Mount> = Map(),
+  mount_namespaces: Set<Int?> = Set(),  // those whose mounts have been read
   living: List<ProcessId> = [],
   pub readonly is_stopped: Bool = false,  // whether a signal has stopped any of them
   // These include the zombies' and the tracker's, which hold what finished helpers did.
@@ -217,7 +224,7 @@ fn Survey.add(edit self, process: ProcessId) {
   // it.
   (thread, its_status) = running_thread(process.pid) else return
   if its_status.is_stopped { @is_stopped = true }
-  if not @examines_files { @spare_mounts(thread) }
+  @add_mounts(thread)
   for descriptor in numbers_in("/proc/{thread}/fd") {
     // It was closed.
     @add_descriptor(thread, descriptor) catch io.Error { reason: :missing, .. } {}
@@ -235,11 +242,13 @@ fn Survey.add(edit self, process: ProcessId) {
   @counters[process] = counters_of(thread)
 }
 
-// Examining an open file can reach a file server. Sockets aren't on any mount that's listed.
-fn Survey.spare_mounts(edit self, thread: Int) {
+fn Survey.add_mounts(edit self, thread: Int) {
   namespace = namespace_of(thread, "mnt")
   if @mount_namespaces.has(namespace) { return }
-  @spared_mounts.extend(parsed("/proc/{thread}/mountinfo", proc_files.parse_mount_ids))
+  for mount in parsed("/proc/{thread}/mountinfo", proc_files.parse_mounts) {
+    @mounts[mount.id] = mount
+  }
+
   @mount_namespaces.add(namespace)
 }
 
@@ -266,11 +275,28 @@ fn running_thread(pid: Int) -> (Int, Status)? {
 
 fn Survey.add_descriptor(edit self, thread: Int, descriptor: Int) {
   info = parsed("/proc/{thread}/fdinfo/{descriptor}", proc_files.parse_descriptor)
-  if not info.is_writable or (info.mount is some(mount) and @spared_mounts.has(mount)) { return }
+
+  // Examining an open file can reach a file server. Sockets and memfds aren't on a listed mount.
+  mount = if info.mount is some(id) { @mounts.get(id) } else { none }
+  if not info.is_writable or (mount is not none and not @examines_files) { return }
   link: Path = "/proc/{thread}/fd/{descriptor}"
   file = file_details.metadata(link.any_links(), true) else return
   @open_files.by_descriptor.add((file.device, file.inode))
   if file.kind is :socket { @sockets.add(file.inode) }
+
+  // Linux refuses a splice to a descriptor that appends, and other programs may share such a log.
+  if file.kind is :file and mount?.is_in_memory != false and not info.appends {
+    @add_memory_file(file, info.offset else 0)
+  }
+}
+
+fn Survey.add_memory_file(edit self, file: unix.Metadata, offset: Int) {
+  id = (file.device, file.inode)
+  @memory_files[id] = MemoryFile {
+    bytes: min(file.size, file.blocks * 512),
+    offset: max(offset, @memory_files.get(id)?.offset else 0),
+    modified: file.modified,
+  }
 }
 
 fn numbers_in(folder: Path) -> List<Int> { io.list_names(folder).filter_map(name => name.to_int()) }

@@ -5,6 +5,7 @@ import unix
 import ./checker { Checker }
 import ./countdown { Countdown, Elapsed, Look }
 import ./layers { Layers, State }
+import ./memory_files { MemoryFiles }
 import ./messages { Finder }
 import ./on_hang { Hook, OnHang }
 import ./processes { Survey }
@@ -322,6 +323,7 @@ type Observer {
   previous_look: MonotonicTime,
   survey: Survey = Survey.empty(),  // the latest one that succeeded
   uploads: Uploads = Uploads.new(),
+  memory_files: MemoryFiles = MemoryFiles.new(),
   is_blind: Bool = false,
   has_noted_estimates: Bool = false,
   latest_news: Text = "",
@@ -339,10 +341,13 @@ fn Observer.look(edit self, running: Renderer, files: Layers, edit events: Write
       and survey.written_since(old @survey) is some(written)
       and last Uploads.count(_, counted) returned some(sent)
       and identical(counted, survey)
-      and max(written, sent) <= bytes <= written + sent
+      and last MemoryFiles.count(_, examined, _) returned some(spliced)
+      and identical(examined, survey)
+      and max(written, sent) + spliced <= bytes <= written + sent + spliced
   }
 
-  claim Uploads.count.calls.size <= 1  // A second count would lose the first one's bytes.
+  // A second count would lose the first one's bytes.
+  claim Uploads.count.calls.size <= 1 and MemoryFiles.count.calls.size <= 1
 
   // One that could lead to the kill isn't held up by the log.
   claim if result.written is not none { Log.line never called }
@@ -383,7 +388,8 @@ fn Observer.survey_again(edit self, running: Renderer, examines_files: Bool) -> 
   earlier = replace(edit @survey, survey)
   written = try @survey.written_since(earlier)
   elsewhere = try Size.of((try @survey.stored_since(earlier)) + relayed)
-  uploads.add_to_writes(try sent, written, elsewhere)
+  spliced = try @memory_files.count(@survey, max(written - elsewhere, 0))
+  Size.of((try uploads.add_to_writes(try sent, written, elsewhere)) + spliced)
 }
 
 fn Observer.note_unready_layer(edit self, files: Layers, states: [State]) {

@@ -19,22 +19,31 @@ does_not_count() {
   [ ! -e survived ] || die "it wasn't ended in time"
 }
 
-# Tries one way in each place, side by side.
+# Starts one way in each of these places. The cases run side by side, and mostly sleep.
+started=
 try() {
-  expectation=$1 how=$2 started='' failed=0
+  expectation=$1 how=$2
   shift 2
   for place; do
     $expectation $how $place &
     started="$started $!"
   done
+}
+
+finish() {
+  failed=0
   for pid in $started; do wait $pid || failed=1; done
+  started=
   return $failed
 }
 
 try counts write tmpfs memfd sparse allocated log unix_socket
+finish
+
 try counts splice tmpfs memfd sparse allocated
 try counts splice_and_print tmpfs allocated
 try counts splice_at tmpfs memfd sparse
+finish
 
 try does_not_count idle allocated unix_socket
 try does_not_count read allocated
@@ -42,6 +51,7 @@ try does_not_count resize tmpfs
 try does_not_count seek_and_mark allocated
 try does_not_count trickle tmpfs
 try does_not_count fallocate log
+finish
 
 begin "a splice before the message, with --stall"
 wrapup --stall 2s --cpu-allowance 1m --write-allowance 65536 \
