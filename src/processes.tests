@@ -95,6 +95,51 @@ test "a descriptor that was closed is passed over, but one that can't be read fa
   expect not is_open("written")
 }
 
+type Misses = Int where 0 <= it <= 12
+
+// That's what following a link gives if its descriptor is closed partway.
+test "a descriptor that's denied a few times running doesn't fail a survey, or hide its file" (
+  misses: Misses,
+) {
+  add_process(11, 10)
+  io.save("./written", "x")
+  open_file(11, 3, "written", true)
+  file = io.stat("./written") else panic("it was just saved")
+  FileInfo.stat.answer_next(:failed(:missing))  // The first is for the mount namespace.
+  for _ in 0..misses { FileInfo.stat.answer_next(:failed(:denied)) }
+  expect Survey.of(11).open_files.has(file.device, file.inode)
+}
+
+test "a descriptor that's always denied fails the survey" {
+  add_family()
+  io.save("./written", "x")
+  open_file(12, 3, "written", true)
+  Fs.denied = ["/proc/12/fd/3"]
+  expect Survey.of(11) fails io.Error { reason: :denied, .. }
+}
+
+type ThreadId = Int where 100 <= it <= 9999
+
+test "threads that end as they're read don't fail a survey, whatever their ids" (
+  brief: Set<ThreadId>,
+  has_first_exited: Bool,
+) {
+  add_process(50, 10)
+  if has_first_exited {
+    set_status(50, stat_line(10, "Z", threads: 2))
+    add_process(60, 1)
+    io.make_folders("/proc/50/task/60")
+  }
+
+  for thread in brief {
+    io.make_folders("/proc/50/task/{thread}")
+    io.make_folders("/proc/{thread}")
+    set_status(thread, stat_line(1, start_time: 30000))
+  }
+
+  expect Survey.of(50).processes().size == 1
+}
+
 test "whichever call fails once, a survey fails or still finds the open file" {
   add_family()
   io.save("./written", "x")

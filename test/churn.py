@@ -4,12 +4,27 @@ usage: churn.py WHAT
 
 Three processes repeat it as fast as they can. If nothing ends them, they exit after 20 seconds.
 """
-import os, socket, sys, time
+import os, socket, sys, threading, time
 
 
 def connection():
     with socket.socket() as licence:
         licence.connect_ex(("127.0.0.1", 1))
+
+
+def descriptors():
+    for each in [*os.pipe(), os.open("lock", os.O_RDWR | os.O_CREAT), os.memfd_create("scratch")]:
+        os.close(each)
+
+
+def thread():
+    attempt = threading.Thread(target=connection)
+    attempt.start()
+    attempt.join()
+
+
+def process():
+    os.waitpid(os.posix_spawnp("env", ["env", "env", "true"], os.environ), 0)
 
 
 retry = globals()[sys.argv[1]]
