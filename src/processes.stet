@@ -225,10 +225,7 @@ fn Survey.add(edit self, process: ProcessId) {
   (thread, its_status) = running_thread(process.pid) else return
   if its_status.is_stopped { @is_stopped = true }
   @add_mounts(thread)
-  for descriptor in numbers_in("/proc/{thread}/fd") {
-    // It was closed.
-    @add_descriptor(thread, descriptor) catch io.Error { reason: :missing, .. } {}
-  }
+  for descriptor in numbers_in("/proc/{thread}/fd") { @add_unless_closed(thread, descriptor) }
 
   if @examines_files {
     mapped = parsed("/proc/{thread}/maps", proc_files.parse_writable_mappings)
@@ -264,13 +261,29 @@ pub fn thread_statuses(pid: Int) -> List<Status> {
 }
 
 // Once the first thread has exited, a process's files and state only show under one of the others.
+// The oldest is the least likely to exit as it's read.
 fn running_thread(pid: Int) -> (Int, Status)? {
+  if status(pid) is some(first) and not first.is_exiting { return (pid, first) }
   threads = numbers_in("/proc/{pid}/task") catch io.Error { reason: :missing, .. } { return none }
-  for thread in threads {
-    if status(thread) is some(found) and not found.is_exiting { return (thread, found) }
-  }
+  threads
+    .filter_map(thread => (thread, try status(thread)))
+    .filter(((_, found)) => not found.is_exiting)
+    .min_by(((_, found)) => found.start_time)
+}
 
-  none
+// Following a descriptor's link takes several steps, and is denied if it's closed between them. One
+// that keeps being opened again can do that many times running, but a real denial lasts.
+const tries_for_descriptor = 30
+
+fn Survey.add_unless_closed(edit self, thread: Int, descriptor: Int) {
+  for tries in 1..=tries_for_descriptor {
+    @add_descriptor(thread, descriptor) catch e {
+      if e.reason is :denied and tries < tries_for_descriptor { continue }
+      if e.reason is not :missing { fail e }
+    }
+
+    return
+  }
 }
 
 fn Survey.add_descriptor(edit self, thread: Int, descriptor: Int) {
