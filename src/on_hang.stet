@@ -41,6 +41,7 @@ pub fn OnHang.run_once(
   files: Layers,
   known: [ProcessId],
   cause: Cause,
+  had_message: Bool,
 ) -> Bool {
   claim result == (Hook.run called) and Hook.run.calls.size <= 1
   claim if (old @has_run_for).has(cause) { not result }
@@ -48,6 +49,12 @@ pub fn OnHang.run_once(
 
   claim before Hook.run(hook, _) { old @hook is some(given) and identical(given, hook) }
   claim identical(@hook, old @hook)
+
+  // Just a command that started is recorded, with the layers as they were before it.
+  claim before Hook.run(_, _) { Layers.versions.calls.size == 1 }
+  claim if not Hook.run returned _ { @latest == old @latest }
+  claim (not Hook.run returned _)
+    or (last Layers.versions returned versions and @latest == Run { cause, versions, had_message })
 
   // It isn't run for a renderer that has exited or crashed.
   claim before Hook.run(_, pids) {
@@ -57,11 +64,9 @@ pub fn OnHang.run_once(
       and not pids.is_empty()
   }
 
-  // A render that's given up on mustn't pass for one that hung earlier.
-  if cause is :stall and @latest?.cause == :hang { @latest = none }
   hook = @hook else return false
   if @has_run_for.has(cause) { return false }
-  run = Run { cause, versions: files.versions(), had_message: Output.has_message() }
+  run = Run { cause, versions: files.versions(), had_message }
 
   // A look can be slow, and a request to stop only arrives at a wait.
   if tasks.sleep(1ms) is not :woke { return false }
@@ -79,6 +84,11 @@ pub fn OnHang.run_once(
   true
 }
 
+// A render that's given up on mustn't pass for one that hung earlier.
+pub fn OnHang.forget_hang(edit self) {
+  if @latest?.cause == :hang { @latest = none }
+}
+
 // Says that the command was last run for this cause, and the renderer hasn't gone back to work.
 pub fn OnHang.has_settled(self, cause: Cause, files: Layers) -> Bool {
   run = @latest else return false
@@ -90,10 +100,33 @@ pub fn OnHang.has_settled(self, cause: Cause, files: Layers) -> Bool {
 // Nothing shows whether the command ended a renderer, so one that ends after it has started is
 // taken to have been ended by wrapup. Call this once all of its output has been read.
 pub fn OnHang.judge(self, ending: Ending, files: Layers) -> Ending {
+  claim result
+    == if @latest is some(run)
+        and ending is :exited(_) | :crashed(_)
+        and not went_back_to_work(run) {
+          if run.cause is :hang { Ending.forced } else { Ending.stalled(false) }
+        } else {
+          ending
+        }
+
+  // The harm to avoid is calling a crash a success without seeing that nothing has changed.
+  claim if result != ending {
+    @latest is some(run)
+      and last Output.has_message returned has_message
+      and has_message == run.had_message
+      and last Layers.have_changed_since(examined, run.versions) returned false
+      and identical(examined, files)
+  }
+
   cause = @latest?.cause else return ending
   if ending is not :exited(_) | :crashed(_) or not @has_settled(cause, files) { return ending }
   say("{ending.describe()} after the --on-hang command began, which counts as being ended")
   cause.ending(has_survived: false)
+}
+
+spec fn went_back_to_work(run: Run) -> Bool {
+  (last Output.has_message returned now and now != run.had_message)
+    or (last Layers.have_changed_since(_, earlier) returned true and earlier == run.versions)
 }
 
 // Returns what went wrong, if anything did once it had started.

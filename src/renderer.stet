@@ -92,6 +92,7 @@ pub fn Renderer.wait(self, time: Duration, is_excused: Bool = false) -> Ending? 
   // Waiting only kills what a failed renderer has left behind.
   claim before Exec.signal(_, _, _) { last Renderer.has_failed returned true }
   claim before Renderer.kill_all(_, _) { not is_excused and last Renderer.has_failed returned true }
+  claim never uses ProcessControl except [Renderer.kill_all]
 
   // A render that has failed has nothing to wait for, so its helpers mustn't hold the machine.
   if not is_excused and @has_failed() { @kill_all([]) }
@@ -199,6 +200,7 @@ pub fn Renderer.kill(self, known: [ProcessId], patience: Duration, cause: Cause)
   // No process is left running to see another die, and clean up after it.
   claim before Exec.signal(_, _, _) { are_stopped(known) }
   claim before ProcessControl.signal_group(_, _) { are_stopped(known) }
+  claim before ProcessControl.signal_exact(_, _, signal) { signal is :stop }
 
   deadline = Clock.monotonic() + patience
   was_dead = @first_is_dead()

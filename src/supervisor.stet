@@ -10,7 +10,7 @@ import ./messages { Finder }
 import ./on_hang { Hook, OnHang }
 import ./processes { Survey }
 import ./relay { Output, Progress }
-import ./renderer { Interrupted, Launch, NotStarted, Renderer }
+import ./renderer { Cause, Interrupted, Launch, NotStarted, Renderer }
 import ./report { say }
 import ./stall { Limits, Stall }
 import ./uploads { Uploads }
@@ -34,11 +34,19 @@ const look_interval = 250ms
 const longest_counted_gap = 1s
 
 pub fn render(plan: Plan, files: Layers) -> Ending {
-  claim if result is :forced { Renderer.kill returned :forced }
+  claim if result is :forced { Renderer.kill returned :forced or ended_after_command(:hang) }
   claim if result is :exited(code) { last Renderer.wait returned some(:exited(code)) }
   claim if result is :stalled(_) {
-    last Renderer.kill(cause: :stall) returned ending and ending == result
+    (last Renderer.kill(cause: :stall) returned ending and ending == result)
+      or ended_after_command(:stall)
   }
+
+  // Once the command has started, every ending is judged by that, unless wrapup gave up on it.
+  claim (not Hook.run returned _)
+    or (last OnHang.judge(judge, _, examined) returned judged
+      and judged == result
+      and identical(examined, files)
+      and (judge.latest is not none or Renderer.kill(cause: :stall) called))
 
   claim if Renderer.kill(cause: :stall) called { result is not :forced | :exited(0) }
   claim before watch(_, followed, watched, _) { followed == plan and identical(watched, files) }
@@ -89,6 +97,10 @@ pub fn render(plan: Plan, files: Layers) -> Ending {
   }
 }
 
+spec fn ended_after_command(cause: Cause) -> Bool {
+  OnHang.run_once(cause: cause) returned true and last watch returned :exited(_) | :crashed(_)
+}
+
 // Relays the renderer's output for as long as `work` takes. A cancel only reaches `work`, which can
 // then stop the renderer without waiting for the log's reader, and have its last words relayed.
 fn relaying(running: Renderer, plan: Plan, hook: Hook?, work: fn() -> Ending) -> Ending {
@@ -118,6 +130,8 @@ fn relay_all(running: Renderer, plan: Plan, hook: Hook?) {
 }
 
 fn watch(running: Renderer, plan: Plan, files: Layers, edit on_hang: OnHang) -> Ending {
+  require on_hang.latest is none
+
   // The renderer is only killed as hung after its message, a round of checks that passed, and the
   // countdown.
   claim before Renderer.kill(_, _, _, cause) {
@@ -149,7 +163,7 @@ fn watch(running: Renderer, plan: Plan, files: Layers, edit on_hang: OnHang) -> 
   }
 
   // The command is only run for a renderer that's due to be ended in one of those ways.
-  claim before OnHang.run_once(_, _, _, known, cause) {
+  claim before OnHang.run_once(_, _, _, known, cause, _) {
     last Renderer.survey returned survey and known == survey.processes() and match cause {
       :hang => Output.has_message returned true
         and last Observer.check returned true
@@ -222,6 +236,14 @@ fn watch(running: Renderer, plan: Plan, files: Layers, edit on_hang: OnHang) -> 
 
   claim if succeeds and Renderer.kill(cause: :stall) called { result is not :forced | :exited(0) }
 
+  // The command's latest start is kept for the verdict, unless that could turn a stall into a hang.
+  claim if on_hang.latest is some(run) { OnHang.run_once(cause: run.cause) returned true }
+  claim if Renderer.kill(cause: :stall) called {
+    on_hang.latest?.cause != :hang
+  } else {
+    is_latest_run(on_hang)
+  }
+
   // Returning would also kill the renderer, so that takes its end, the kill or a cancel.
   claim if Renderer.kill never called {
     if succeeds {
@@ -239,6 +261,7 @@ fn watch(running: Renderer, plan: Plan, files: Layers, edit on_hang: OnHang) -> 
     invariant watchdog?.stall.limits == plan.stall
     invariant if watchdog is not none { Observer.count_time.calls.size == looks_used() }
     invariant identical(on_hang.hook, old on_hang.hook)
+    invariant is_latest_run(on_hang) and on_hang.latest?.cause != :hang
 
     if running.wait(look_interval) is some(ending) { return ending }
     edit on_guard = watchdog else continue
@@ -246,7 +269,10 @@ fn watch(running: Renderer, plan: Plan, files: Layers, edit on_hang: OnHang) -> 
     elapsed = observer.count_time()
     if on_guard.has_stalled(observer.survey, written, elapsed, may_be_done: false)
         and not Output.has_message() {
-      if on_hang.run_once(running, files, observer.survey.processes(), :stall) { continue }
+      if on_hang.run_once(running, files, observer.survey.processes(), :stall, had_message: false) {
+        continue
+      }
+
       return running.kill(observer.survey.processes(), plan.kill_timeout, :stall)
     }
 
@@ -267,6 +293,7 @@ fn watch(running: Renderer, plan: Plan, files: Layers, edit on_hang: OnHang) -> 
     invariant watchdog?.stall.limits == plan.stall
     invariant if watchdog is not none { Observer.count_time.calls.size == looks_used() }
     invariant identical(on_hang.hook, old on_hang.hook)
+    invariant is_latest_run(on_hang)
 
     // A failure that won't spoil the frame mustn't cut off a helper that's still writing or
     // sending.
@@ -281,7 +308,11 @@ fn watch(running: Renderer, plan: Plan, files: Layers, edit on_hang: OnHang) -> 
     if step is not :end_renderer
         and edit watchdog is some(on_guard)
         and on_guard.has_stalled(observer.survey, look.written, look.elapsed, may_be_done) {
-      if on_hang.run_once(running, files, observer.survey.processes(), :stall) { continue }
+      if on_hang.run_once(running, files, observer.survey.processes(), :stall, had_message: true) {
+        continue
+      }
+
+      on_hang.forget_hang()
       return running.kill(observer.survey.processes(), plan.kill_timeout, :stall)
     }
 
@@ -294,10 +325,20 @@ fn watch(running: Renderer, plan: Plan, files: Layers, edit on_hang: OnHang) -> 
       :restart_grace => observer.note_activity(look.written)
       :check_layers => countdown.record_check(observer.check(running, plan, files, is_excused))
       :end_renderer => {
-        if on_hang.run_once(running, files, observer.survey.processes(), :hang) { continue }
+        if on_hang.run_once(running, files, observer.survey.processes(), :hang, had_message: true) {
+          continue
+        }
+
         return running.kill(observer.survey.processes(), plan.kill_timeout, :hang)
       }
     }
+  }
+}
+
+spec fn is_latest_run(on_hang: OnHang) -> Bool {
+  match on_hang.latest {
+    some(run) => OnHang.run_once(cause: run.cause) returned true
+    none => not Hook.run returned _
   }
 }
 
@@ -372,6 +413,13 @@ fn Observer.count_time(edit self) -> Elapsed {
 
 // Returns the bytes written or sent since the previous survey, or none if that isn't known.
 fn Observer.survey_again(edit self, running: Renderer, examines_files: Bool) -> Size? {
+  claim if result is some(bytes) {
+    last Renderer.survey returned survey
+      and identical(survey, @survey)
+      and last Uploads.count returned some(sent)
+      and sent <= bytes
+  }
+
   (survey, relayed, sent) = {
     found = running.survey(examines_files)
     (found, Output.take_relayed(), @uploads.count(found))
