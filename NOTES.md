@@ -1,7 +1,9 @@
 # Notes
 
 ## Open questions
-None.
+- Linux has no count of what `send` puts on a Unix socket, and doesn't say who closed a TCP
+  connection that no look found open. A renderer that's waiting on either can be ended as hung.
+  README.md lists both as unseen. Is that enough, or should wrapup be able to guess?
 
 ## Rules that must always hold
 1. A completion message alone never gets my renderer ended. Every layer also has to be written,

@@ -179,7 +179,8 @@ the final image: only your `--done` text and `--check` can tell it from an early
   the two, and at most their sum. What it finds that files in memory gained besides is added.
 - With `ss`, an open connection counts just what the other end has newly taken. Without it, one
   counts as sending exactly when its send queue has changed.
-- No renderer is killed as hung or stalled if the last look found more than the allowance sent.
+- No renderer is killed as hung or stalled if the last look found more than the allowance sent over
+  TCP.
 - wrapup logs nothing between the last look and a kill for a hang, so a full log can't hold up that
   kill. For a hang or a stall, every process from that look gets SIGSTOP before any gets SIGKILL.
 
@@ -197,7 +198,8 @@ the final image: only your `--done` text and `--check` can tell it from an early
   look that interrupts one. Noticing a text that comes during the last look is only tested.
 - While the renderer runs, no check is run before the `--done` text.
 - Once a renderer has been killed for stalling, the exit code is never 0. The report only says
-  `stalled` after such a kill, and then says `incomplete`.
+  `stalled` after such a kill, or if the renderer ended after `--on-hang` was run for a stall. It
+  then says `incomplete`.
 
 **`--on-hang`**
 - The command is only run for a renderer that's due to be ended as hung or stalled, whose first
@@ -205,10 +207,10 @@ the final image: only your `--done` text and `--check` can tell it from an early
 - It's given your `--check-timeout` as its time limit. That it's killed then is only tested.
 - wrapup looks again after the command, before it kills the renderer as hung or stalled. The rules
   above apply to that look too.
-
-It isn't proved that the command leaves the outcome alone, and it doesn't always. A renderer that
-ends during the command, or just after, is judged by how it ended. So a good frame can be
-`incomplete`, and a stalled render can be `finished`. Attaching a debugger can be enough for that.
+- Once the command has started, an exit or a death is recorded as a hang or a stall for which the
+  command was run, unless wrapup finds a changed layer or a new `--done` text, or has since killed
+  the renderer for stalling. It's only recorded that way if wrapup looked for both and found
+  neither. Finding them is only tested, and so is that the reason is that of the latest run.
 
 **The outcome**
 - A success always means that every layer passed its final check, after the renderer had ended, and
@@ -216,7 +218,8 @@ ends during the command, or just after, is judged by how it ended. So a good fra
 - `finished` also means that the renderer's first process exited with 0. How its helpers exited
   doesn't count.
 - `hung_after_success` also means that wrapup sent SIGKILL, that the first process died of that or
-  exited with 0, and that every process from the last look was then seen to be gone.
+  exited with 0, and that every process from the last look was then seen to be gone. Or else it
+  means that the renderer exited or died after `--on-hang` was run for a hang.
 - If wrapup records one of those two endings and every layer passes in that way, the frame is a
   success. That an exit with 0 is always recorded as one is only tested.
 - The exit code is 0 for a success and 1 for an incomplete render, unless it's 2 because nothing was
@@ -241,14 +244,15 @@ ends during the command, or just after, is judged by how it ended. So a good fra
   last look, the order of the kills, and that no other program gets a signal.
 - Reading the command line, and running the renderer and the check with the right arguments.
 - That `--on-hang` does get run, with the right ids, and not after a request to stop; that it's
-  killed on time, with what it leaves behind; and that its failure leaves the outcome alone.
+  killed on time, with what it leaves behind; that its failure leaves the outcome alone; and that a
+  hung renderer's helpers keep their grace period if it ends the first process.
 - Relaying output, the log, the report's wording and field names, and signals.
 
-[REVIEWS.md](REVIEWS.md) has cases that these tests miss: writes that go unseen, a hung renderer
-that isn't ended, and an `--on-hang` command whose timeout costs a good frame.
+[REVIEWS.md](REVIEWS.md) has two open bugs that these tests miss: watching a layer can make the
+renderer's own `open` of it fail, and a hang that keeps waking itself by an eventfd isn't ended.
 
 src/main.tests runs the program in simulated time, and test/ runs it on real processes, which needs
-python3, ss and strace. Two rules are checked at run time: a report has one finding for each layer,
+python3, script, ss and strace. Two rules are checked at run time: a report has one finding for each layer,
 and the grace and stall periods have the same allowance of bytes.
 
 It hasn't been tried with a real renderer or graphics card, on NFS or as a user other than root.

@@ -1,4 +1,6 @@
 # Reviews
+Bugs 1, 2, 5 and 6 have since been fixed, and so has an outcome that's changed by `--on-hang`. Of
+bug 3, the splice is fixed, and README.md lists the Unix socket as unseen. Bugs 4 and 7 are open.
 
 ## 2027-01-07, at a096a32
 I ran the built program as root, on real processes. These were fine: odd arguments and file names,
