@@ -134,7 +134,9 @@ pub fn Family.of(tracker: Int) -> Family {
   for pid, found in ours {
     if found.is_dead { continue }
     family.members[ProcessId { pid, start_time: found.start_time }] = found
-    if not shared.has(found.group) { family.own_groups.add(found.group) }
+
+    // Group 1 is init's, and /proc gives 0 for one that's outside its namespace.
+    if found.group > 1 and not shared.has(found.group) { family.own_groups.add(found.group) }
   }
 
   family

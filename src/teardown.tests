@@ -37,6 +37,12 @@ test "a group that a stranger is in gets no signal" {
   expect ProcessControl.signal_exact.calls.map(call => call.args.pid) == [11, 12]
 }
 
+test "nor does init's group, or one in another namespace, even if no stranger is seen in it" {
+  add(11, tracker, each(0, 1))
+  stop_and_kill(tracker, [])
+  expect ProcessControl.signal_group never called
+}
+
 test "a process that doesn't stop puts off the kill for a second, and no longer" {
   add(11, tracker, 11, "R")
   start = Clock.monotonic()
