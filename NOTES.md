@@ -16,7 +16,7 @@
 5. A frame that's missing or damaged is never reported as a success. A layer counts only if its file
    changed during this run, and any change will do.
 6. A renderer that's done and hangs does get ended, and its frame counts as a success. That holds
-   when its connections are idle, stuck or refused, however busy the rest of the machine's network is.
+   when its connections are idle, stuck or refused, however busy the machine's network is.
 7. A render is only given up on if I gave `--stall`, and after a whole stall period in which no sign
    of life was seen. README.md lists the signs.
 8. A render that's given up on is never a success.

@@ -45,7 +45,7 @@ minds that, remove old layers first.
 | Outcome | Meaning | Exit code |
 |-|-|-|
 | `finished` | The renderer exited with 0, and every layer then passed | 0 |
-| `hung_after_success` | wrapup ended it, or it ended after `--on-hang`, and every layer then passed | 0 |
+| `hung_after_success` | wrapup or `--on-hang` ended its hang, and every layer then passed | 0 |
 | `incomplete` | Anything else | 1 |
 
 The outcome is logged on standard error, and `--report` saves it as JSON with each layer's result.
@@ -252,8 +252,8 @@ the final image: only your `--done` text and `--check` can tell it from an early
 renderer's own `open` of it fail, and a hang that keeps waking itself by an eventfd isn't ended.
 
 src/main.tests runs the program in simulated time, and test/ runs it on real processes, which needs
-python3, script, ss and strace. Two rules are checked at run time: a report has one finding for each layer,
-and the grace and stall periods have the same allowance of bytes.
+python3, script, ss and strace. Two rules are checked at run time: a report has one finding for each
+layer, and the grace and stall periods have the same allowance of bytes.
 
 It hasn't been tried with a real renderer or graphics card, on NFS or as a user other than root.
 test/unprivileged.sh comes closest, as root with no capabilities. That can still open files that

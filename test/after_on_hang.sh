@@ -37,7 +37,8 @@ wrapup --stall 1s --on-hang 'kill -USR1 "$1"' sh -c "
 expect_outcome 0 finished
 
 begin "a launch script that's aborted, and whose helper then uploads"
-wrapup --grace 2s --write-allowance 65536 --on-hang 'kill -ABRT "$1"; echo > licence; sleep 1' sh -c "
+wrapup --grace 2s --write-allowance 65536 \
+  --on-hang 'kill -ABRT "$1"; echo > licence; sleep 1' sh -c "
   ulimit -c 0; $done
   ($wait_for_licence; mkdir upload; cd upload; exec python3 '$network' upload) & wait"
 expect_outcome 0 hung_after_success
