@@ -1,100 +1,96 @@
 # wrapup
-Some renders write their last image and then hold a machine for hours while shutting down. wrapup
-runs a renderer on Linux, ends it if it hangs after its work is demonstrably done, and tells the
-farm whether the frame is good. With [`--stall`](#giving-up-on-a-stalled-render) it also gives up on
-one that hangs before that, and with [`--on-hang`](#seeing-where-it-was-stuck) you can take a stack
-trace first.
+On a rendering farm, some renders write their last image and then hold a machine for hours while
+shutting down. wrapup is a Linux command that runs the renderer, ends it if it hangs after its work
+is demonstrably done, and tells the farm whether the frame is good.
 
-Build it with `stet release -o out/wrapup`. This example's renderer writes a layer and then hangs:
+## A first run
+Build it in this folder:
+
+    stet release -o out/wrapup
+
+In this example a shell line stands in for the renderer. It writes one image layer, says that it's
+done, and then hangs.
 
     out/wrapup --layer beauty=/tmp/beauty.txt --done 'Render complete' \
       --check 'grep -q END "$1"' --grace 2s --report /tmp/report.json \
       sh -c 'echo END > /tmp/beauty.txt; echo Render complete; sleep 1000'
 
-Give `--layer NAME=FILE` once for each layer; several may share a file. `--check` is a shell line
-that gets the file in `$1` and the name in `$2`, and exits with 0 if that layer is good. It should
-read all the pixels, and mustn't change the file. Don't let it put its work in the background: only
-the exit code of its own shell counts, so a bad layer would pass. If the renderer holds back its
-output when that isn't a terminal, as most C programs do, add `--terminal`. `--help` lists the rest.
+wrapup ends it after about three seconds, and exits with 0:
 
-## When a renderer that's done is ended
-1. It has printed a `--done` text, on either stream.
-2. Every layer's file has changed during this run, isn't empty, and isn't open or mapped for
-   writing.
-3. Every layer passes `--check`.
-4. Then `--grace` passes (2 minutes by default). Any write to a layer's file goes back to step 2.
-   The period also starts again if the renderer's processes write more than `--write-allowance`
-   bytes in it to files, pipes and [TCP connections](#uploads) (1 MiB by default, to allow for
-   logging), or can't be inspected. Raise the allowance for a renderer with a fast heartbeat file,
-   or it's never ended. [Writes that Linux doesn't show](#writes-that-linux-doesnt-show) can't
-   restart the period.
+    Render complete
+    wrapup: the renderer says that it's done
+    wrapup: every layer passes its check, so a grace period of 2s begins
+    wrapup: the grace period is over, so the renderer is being ended
+    wrapup: hung_after_success: the renderer hung after its work was done, and was ended
 
-wrapup then kills the renderer and all that it started, waits for them to go, and checks every layer
-again. It has to start the renderer itself, and not a client for one, such as `docker run` or `ssh`.
+For a real render, put the renderer's own command line after the options. It has to be the renderer
+itself or its launch script, and not a client for one, such as `docker run` or `ssh`. The first
+three of these options are required, and `--help` lists the rest.
+- `--layer NAME=FILE` names a layer that the render should write. Give it once for each layer.
+  Several layers may share a file.
+- `--done TEXT` is what the renderer prints when it's done. It's matched as exact text, anywhere on
+  either stream. A renderer that exits by itself doesn't have to print it.
+- `--check COMMAND` is a shell line that gets a layer's file in `$1` and its name in `$2`, and exits
+  with 0 if that layer is good. It should read all the pixels, and mustn't change the file.
+- `--grace TIME` is how long a renderer that's done has to be quiet before it's ended. The default
+  is 2 minutes.
+- `--terminal` is needed if the renderer holds back its output when that isn't a terminal, as most C
+  programs do.
+- `--report FILE` saves the outcome as JSON, with each layer's result.
 
-None of the renderer's handlers gets to run, even under `script`, `setsid` or `timeout`. wrapup
-stops every process, and kills them in an order that doesn't let Linux wake one with SIGHUP. That
-can't hold back a process that wrapup may not signal, or the other threads of one that's stuck in
-the kernel. It also takes a terminal's other end to be held outside that terminal's session, and not
-just by a session with a newer terminal.
-
-Any change to a layer's inode, size or modified time will do for step 2, and for the final checks.
-So an old frame passes if it's touched, linked to, or finished by an earlier attempt. If your farm
-minds that, remove old layers first.
+## Outcomes
+Once the renderer has ended, wrapup checks every layer, and logs one of these on standard error.
 
 | Outcome | Meaning | Exit code |
 |-|-|-|
-| `finished` | The renderer exited with 0, and every layer then passed | 0 |
-| `hung_after_success` | wrapup or `--on-hang` ended its hang, and every layer then passed | 0 |
-| `incomplete` | Anything else | 1 |
+| `finished` | The renderer exited with 0, and every layer then passed. | 0 |
+| `hung_after_success` | wrapup or `--on-hang` ended its hang, and every layer then passed. | 0 |
+| `incomplete` | Anything else happened. | 1 |
 
-The outcome is logged on standard error, and `--report` saves it as JSON with each layer's result.
-Exit code 2 means that the setup was wrong and nothing was started, and 3 that the final report
-couldn't be saved.
+So even with good layers, a render is incomplete if the renderer fails or crashes by itself, or is
+still there `--kill-timeout` after it was killed. Exit code 2 means that the setup was wrong and
+nothing was started, and 3 means that the final report couldn't be saved.
 
-### Uploads
-Bytes that the renderer's processes send over TCP, on IPv4 or IPv6, count once the other end has
-taken them. So an idle or stuck connection doesn't count, and nor does what the renderer receives or
-other programs send. An upload has to move more than the allowance in each grace period, which by
-default is about 9 KB a second. A connection that's been closed counts while its queue drains, which
-covers a renderer that waits for that with SO_LINGER. None of this needs root.
+Before you use wrapup on a farm, read its [limits](#limits), and see [what's proved](#whats-proved)
+and [what's only tested](#whats-only-tested).
+
+## When a renderer that's done is ended
+About four times a second, wrapup examines the renderer's processes and the layers' files. That's
+called a *look*. It ends the renderer once all of these have happened:
+1. The renderer has printed a `--done` text.
+2. Every layer is *ready*. That means that its file is a regular one, has changed during this run,
+   isn't empty, and isn't seen to be open or mapped for writing.
+3. Every layer has passed `--check`.
+4. The *grace period*, `--grace`, has then gone by. Any write to a layer's file goes back to step 2.
+   The period also starts again if the renderer's processes can't be inspected, or if they write
+   more than `--write-allowance` bytes elsewhere in it.
+
+wrapup then kills the renderer and all that it started, waits for them to go, and checks every layer
+again. None of the renderer's signal handlers gets to run, even under `script`, `setsid` or
+`timeout`, because wrapup stops every process, and kills them in an order that doesn't let Linux
+wake one with SIGHUP.
+
+### What counts toward the allowance
+The allowance is 1 MiB by default, so that a hung renderer can go on logging. It covers what the
+renderer's processes write to files and pipes, and what they send over TCP, on IPv4 or IPv6.
+
+Bytes that are sent count once the other end has taken them. So an idle or stuck connection doesn't
+count, and nor does what the renderer receives or other programs send. An upload has to move more
+than the allowance in each grace period, which by default is about 9 KB a second. A connection
+that's been closed counts while its queue drains, which covers a renderer that waits for that with
+SO_LINGER. None of this needs root.
 
 The exact count comes from `ss`, so **install iproute2 on the farm's machines**. While a renderer
 that's done holds a connection, wrapup runs `ss` at each look, and with `--stall` it does so from
 the start. The log says so if that fails.
 
-Without `ss`, or for a process in another network namespace, wrapup goes by the connection's send
-queue. One that has grown since the last look counts its growth, and one that has shrunk counts all
-that it held. That can count too much, and it misses an upload whose queue is the same size at every
-look: one that the network keeps up with, or a steady one with a small send buffer.
-
-### Writes that Linux doesn't show
-- What a helper wrote since the last look (250 ms), if it ends and its parent ignores SIGCHLD.
-  Without root, that's also missed for as long as the helper stays a zombie.
-- Those of a helper that /proc hides, such as a setuid one when it's mounted with `hidepid`.
-- What's sent to a Unix socket by `send` or `sendmsg`, as Python's `sendall` does, and what's
-  spliced into one or into a pipe. Linux keeps no count of those, though it does for `write`.
-- Those to a file in memory (tmpfs or a memfd) by a mapping or a `splice`, unless two looks find the
-  file open and it has grown between them. A splice that overwrites one usually counts too, if it
-  moves the file's offset.
-- What's sent on a connection that no look finds open, even if `close` then waits for it, or in the
-  last 250 ms of one that closes with nothing queued. There are no looks during the checks, or
-  before the message without `--stall`. Uploads by UDP, such as QUIC, usually aren't seen either.
-- Whether a `write` went to a socket. So as not to count a byte twice, a look that finds both sent
-  bytes and writes to tmpfs, a device or the renderer's own pipes counts just the larger. Writes to
-  a disk and to its output do add to what's sent.
-
-A renderer that hands over its image in one of those ways can be killed partway, and still be
-`hung_after_success`. To prevent that, give a `--done` text that's only printed after the hand-over,
-or a `--grace` that's longer than it takes. Or have the renderer use `write` or a TCP connection on
-the loopback address, or keep a layer open until it's over.
-
 ## Giving up on a stalled render
-With `--stall TIME`, wrapup kills a renderer that shows no sign of life for that long, and all that
-it started, and then checks every layer. The outcome is `incomplete` even if they all pass, and the
-report has `"stalled":true`, so the farm can retry elsewhere. In every other report that's false.
+With `--stall TIME`, wrapup also ends a renderer that hangs before its work is done. If one shows no
+sign of life for that long, wrapup kills it and all that it started, and then checks every layer.
+The outcome is `incomplete` even if they all pass, and the report has `"stalled":true`, so the farm
+can retry elsewhere. In every other report that's false.
 
-The period begins when the renderer starts, and again in full whenever:
+The period begins when the renderer starts, and again in full at each of these signs of life:
 - A layer's file is written, replaced, created, removed or closed after writing.
 - The renderer's processes write and send more than `--write-allowance` bytes in the period, or read
   more than that.
@@ -117,15 +113,6 @@ renderer's polling takes more than 5% of one processor.
 Before the message, wrapup reads /proc four times a second, but only examines the layers after each
 ninth of a period with no sign of life, and once more before it gives up. So the ending can come a
 ninth of `--stall` late, plus about a second.
-
-### What it gets wrong
-- **A hang that spins looks alive,** and so does one that keeps reading, writing or touching a
-  layer. So does one with a helper that stays stopped, or, without root, one that keeps starting
-  detached helpers. Keep the farm's time limit for those.
-- **Work that wrapup can't see looks stalled.** That includes a graphics card's, another machine's,
-  a service's that the renderer didn't start, and a download by `recv` that stays in memory, since
-  Linux only counts `read`. The [writes that Linux doesn't show](#writes-that-linux-doesnt-show) are
-  missed here too, as are the reads and processor time of the helpers listed there.
 
 ## Seeing where it was stuck
 `--on-hang` is a shell line that wrapup runs, and waits for, when it's about to end a renderer that
@@ -150,19 +137,114 @@ Once the command has started, and after it has returned too, a renderer that end
 signal is judged as if wrapup had ended it, for the reason that the command was last run. So a hung
 one is `hung_after_success` if every layer passes, and a stalled one is `incomplete` and `stalled`.
 That lapses if a layer's file has changed since the command last started, or the first `--done` text
-has come since. The renderer then went back to work, and is judged by how it ended. **So a stalled
-renderer that answers the command by saving an early image and exiting with 0 can still pass.**
+has come since. The renderer then went back to work, and is judged by how it ended.
 
 wrapup doesn't look at the renderer while the command runs, but does once more afterward. If it has
 gone back to work, or its dump was over an allowance, the grace or stall period starts again. The
 command is run once at most for a hang and once for a stall, so it isn't repeated after that period.
 
-## What's proved
-wrapup takes a *look* at the renderer and its layers about four times a second. The proofs are about
-what it decides from what it saw. They don't show that it sees everything, or that a renderer that's
-due to be ended ever is. Both are [only tested](#whats-only-tested).
+## Limits
 
-A layer is *ready* only if it's a regular file, isn't empty, wasn't seen open for writing, and
+### A bad frame can be a success
+- **`--done` matches part of a line, and computing doesn't restart the grace period.** So with
+  `--done 'Render complete'`, a renderer that saves an early image, prints "Render completed: 10%"
+  and then only computes is ended with that image. A launch script under `sh -x` can print the text
+  too. Choose one that can't appear early.
+- Any change to a file's inode, size or modified time makes a layer new. So an old frame passes if
+  it's touched, linked to, or finished by an earlier attempt. If your farm minds that, remove old
+  layers first.
+- Only the exit code of the check's own shell counts, so a check that puts its work in the
+  background passes a bad layer.
+- Only the exit code of the renderer's first process counts, so a helper's crash doesn't prevent
+  `finished`.
+- A stalled renderer that answers `--on-hang` by saving an early image and exiting with 0 can pass.
+- If a program that the renderer didn't start has a layer open for writing, that's only seen on a
+  local disk, and without root only in a file that the user owns and can read.
+
+### Work that wrapup can't see can be cut off
+Linux doesn't show these writes, and wrapup doesn't guess at them:
+- It keeps no count of what's sent to a Unix socket by `send` or `sendmsg`, as Python's `sendall`
+  does, or of what's spliced into one or into a pipe. It does count `write`.
+- What's sent on a TCP connection is missed if no look finds it open, even if `close` then waits for
+  it. So is the last 250 ms of one that closes with nothing queued. There are no looks during the
+  checks, or before the message without `--stall`. Uploads by UDP, such as QUIC, usually aren't seen
+  either.
+- Without `ss`, or for a process in another network namespace, wrapup goes by a connection's send
+  queue. One that has grown since the last look counts its growth, and one that has shrunk counts
+  all that it held. That can count too much, and it misses an upload whose queue is the same size at
+  every look, as when the network keeps up with it, or it's steady and has a small send buffer.
+- Writes to a file in memory (tmpfs or a memfd) by a mapping or a `splice` are missed, unless two
+  looks find the file open and it has grown between them. A splice that overwrites one usually
+  counts too, if it moves the file's offset.
+- What a helper wrote since the last look is missed if it ends and its parent ignores SIGCHLD.
+  Without root, that's also missed for as long as the helper stays a zombie. Nothing is seen of a
+  helper that /proc hides, such as a setuid one when it's mounted with `hidepid`.
+- Linux doesn't say whether a `write` went to a socket. So as not to count a byte twice, a look that
+  finds both sent bytes and writes to tmpfs, a device or the renderer's own pipes counts just the
+  larger. Writes to a disk and to its output do add to what's sent.
+
+**A renderer that hands over its image in one of those ways can be killed partway, and still be
+`hung_after_success`.** To prevent that, give a `--done` text that's only printed after the
+hand-over, or a `--grace` that's longer than it takes. Or have the renderer use `write` or a TCP
+connection on the loopback address, or keep a layer open until it's over.
+
+To `--stall`, all of those look like no work, and so do the reads and processor time of those
+helpers. So does the work of a graphics card, another machine or a service that the renderer didn't
+start, and a download by `recv` that stays in memory, since Linux only counts `read`.
+
+### A good render can fail
+- Watching a layer can, rarely, make the renderer's own `open` of it fail with EAGAIN, if that's a
+  non-blocking one. `touch` opens files in that way.
+- A layer that's written through a stream that wrapup inherited, as in `wrapup ... > frame.exr`,
+  always counts as open, so the render is incomplete. Have the renderer open the file itself.
+- SIGUSR1, SIGUSR2 or SIGXCPU to wrapup or its process group ends the render, and isn't passed on.
+  Some schedulers send those as a warning.
+- Suspending the whole job during a final check, for longer than `--check-timeout`, fails that
+  check.
+- If `--stall` is shorter than `--grace`, a check that fails once, as on a busy file server, isn't
+  tried again before the render is given up on.
+- A handler may still run as the renderer is killed, in a process that wrapup may not signal, or in
+  the other threads of one that's stuck in the kernel. The order of the kills also assumes that a
+  terminal's other end is held outside that terminal's session, and not just by a session with a
+  newer terminal.
+
+### A hang may never be ended
+Keep the farm's own time limit for these. Without `--stall`, wrapup never ends a renderer that
+hasn't printed its `--done` text, or that has a bad, missing or open layer. A layer also looks open
+if the renderer maps a file on another disk that has the same inode number.
+
+These hangs look busy or can't be inspected, with or without `--stall`:
+- One that rewrites a tiny heartbeat file more than twice a second uses up the default allowance,
+  since a write to a disk counts as at least a page. Raise `--write-allowance` for it.
+- One that keeps waking itself by an eventfd, as event loops do, can use it up too, since Linux
+  counts those writes.
+- Without root, one that keeps starting detached helpers restarts the period whenever one ends,
+  since only root may read what such a helper last wrote.
+- One that writes to a file whose path is over 4,096 bytes long can't be inspected.
+
+These hide a stall:
+- A hang that spins looks alive, and so does one that keeps reading, writing or touching a layer.
+- So does a launch script that polls with `sleep 1`. Each start of `sleep` reads about 7 KB, which
+  uses up the default allowance in a few minutes.
+- The stall period is paused for as long as any process stays stopped. So a stalled renderer is
+  never ended if `--on-hang` provokes a dump that's over the allowance, and then leaves it stopped.
+
+Helpers can also outlive wrapup, and go on to change a layer, if someone sends SIGKILL to just the
+`stet-exec` process that's between wrapup and the renderer. That render is incomplete.
+
+### What hasn't been tried
+wrapup hasn't been tried with a real renderer or graphics card, on NFS or as a user other than root.
+test/unprivileged.sh comes closest, as root with no capabilities. That can still open files that
+root owns, such as those in /proc of a process that's exiting. So before using wrapup on a farm, run
+`stet test --scripts` as the farm's user. Uploads were only tried on the loopback address, and
+another network namespace and a machine without IPv6 only in simulation.
+
+## What's proved
+The proofs are about what wrapup decides from what its looks saw. They don't show that it sees
+everything, or that a renderer that's due to be ended ever is. Both are
+[only tested](#whats-only-tested).
+
+A layer is ready only if it's a regular file, isn't empty, wasn't seen open for writing, and
 differs in inode, size or modified time from any that was there before the render. That needn't be
 the final image: only your `--done` text and `--check` can tell it from an early one.
 
@@ -248,15 +330,6 @@ the final image: only your `--done` text and `--check` can tell it from an early
   hung renderer's helpers keep their grace period if it ends the first process.
 - Relaying output, the log, the report's wording and field names, and signals.
 
-[REVIEWS.md](REVIEWS.md) has two open bugs that these tests miss: watching a layer can make the
-renderer's own `open` of it fail, and a hang that keeps waking itself by an eventfd isn't ended.
-
 src/main.tests runs the program in simulated time, and test/ runs it on real processes, which needs
 python3, script, ss and strace. Two rules are checked at run time: a report has one finding for each
 layer, and the grace and stall periods have the same allowance of bytes.
-
-It hasn't been tried with a real renderer or graphics card, on NFS or as a user other than root.
-test/unprivileged.sh comes closest, as root with no capabilities. That can still open files that
-root owns, such as those in /proc of a process that's exiting. So before using wrapup on a farm, run
-`stet test --scripts` as the farm's user. Uploads were only tried on the loopback address, and
-another network namespace and a machine without IPv6 only in simulation.
