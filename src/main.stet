@@ -7,6 +7,7 @@ import sockets
 import system
 import ./checker { Checker }
 import ./layers { Layer, Layers }
+import ./relay { Messages }
 import ./renderer { Launch, Renderer }
 import ./report { Report }
 import ./stall { Limits }
@@ -57,8 +58,10 @@ fn Options.plan(self) -> Plan {
       arguments: @arguments.texts(),
       on_terminal: @terminal,
     },
-    messages: @done.map(message => system.raw_name_bytes(message)),
-    progress: @progress.map(text => system.raw_name_bytes(text)),
+    messages: Messages {
+      done: @done.map(text => system.raw_name_bytes(text)),
+      progress: @progress.map(text => system.raw_name_bytes(text)),
+    },
     checker: Checker { command: @check, timeout: @check_timeout },
     on_hang: @on_hang,
     grace: @grace,

@@ -6,10 +6,9 @@ import ./checker { Checker }
 import ./countdown { Countdown, Elapsed, Look }
 import ./layers { Layers, State }
 import ./memory_files { MemoryFiles }
-import ./messages { Finder }
 import ./on_hang { Hook, OnHang }
 import ./processes { Survey }
-import ./relay { Output, Progress }
+import ./relay { Messages, Output, OutputState, Sources }
 import ./renderer { Cause, Interrupted, Launch, NotStarted, Renderer }
 import ./report { say }
 import ./stall { Limits, Stall }
@@ -20,8 +19,7 @@ import ./write_events { WriteEvents }
 
 pub data Plan {
   launch: Launch,
-  messages: List<List<u8>>,
-  progress: List<List<u8>>,
+  messages: Messages,
   checker: Checker,
   on_hang: Text?,
   grace: Duration,
@@ -81,11 +79,10 @@ pub fn render(plan: Plan, files: Layers) -> Ending {
   }
 
   var on_hang = OnHang.new(hook)
-  with Output = Progress.new() {
-    ending = relaying(
-      running,
-      plan,
-      hook,
+  with Output = OutputState.new() {
+    ending = relay.during(
+      Sources { stdout: running.stdout.id(), stderr: running.stderr.id(), hook: hook?.output.id() },
+      plan.messages,
       () => watch(running, plan, files, edit on_hang) catch Interrupted(_) {
         tasks.uncanceled(forever, () => running.stop())
         :interrupted
@@ -99,34 +96,6 @@ pub fn render(plan: Plan, files: Layers) -> Ending {
 
 spec fn ended_after_command(cause: Cause) -> Bool {
   OnHang.run_once(cause: cause) returned true and last watch returned :exited(_) | :crashed(_)
-}
-
-// Relays the renderer's output for as long as `work` takes. A cancel only reaches `work`, which can
-// then stop the renderer without waiting for the log's reader, and have its last words relayed.
-fn relaying(running: Renderer, plan: Plan, hook: Hook?, work: fn() -> Ending) -> Ending {
-  work_is_over = tasks.Notify.new()
-  (ending, _) = tasks.all(
-    () => {
-      ending = work()
-      work_is_over.wake_all()
-      ending
-    },
-    () => tasks.uncanceled(forever, () => {
-      tasks.cancel_on_wake(work_is_over, () => relay_all(running, plan, hook))
-    }),
-  )
-
-  ending
-}
-
-fn relay_all(running: Renderer, plan: Plan, hook: Hook?) {
-  done = Finder.new(plan.messages)
-  progress = Finder.new(plan.progress)
-  _ = tasks.all(
-    () => relay.run(running.stdout.id(), :stdout, done, progress),
-    () => relay.run(running.stderr.id(), relay.open_stderr(), done, progress),
-    () => if hook is some(given) { relay.pass_to_stderr(given.output.id()) },
-  )
 }
 
 fn watch(running: Renderer, plan: Plan, files: Layers, edit on_hang: OnHang) -> Ending {
