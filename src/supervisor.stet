@@ -6,11 +6,11 @@ import ./checker { Checker }
 import ./countdown { Countdown, Elapsed, Look }
 import ./layers { Layers, State }
 import ./memory_files { MemoryFiles }
+import ./narrator { Narrator, note_blindness, note_message }
 import ./on_hang { Hook, OnHang }
 import ./processes { Survey }
 import ./relay { Messages, Output, OutputState, Sources }
 import ./renderer { Cause, Interrupted, Launch, NotStarted, Renderer }
-import ./report { say }
 import ./stall { Limits, Stall }
 import ./uploads { Uploads }
 import ./verdict { Ending }
@@ -223,6 +223,7 @@ fn watch(running: Renderer, plan: Plan, files: Layers, edit on_hang: OnHang) -> 
   }
 
   var observer = Observer { previous_look: Clock.monotonic() }
+  var log = Narrator.new()
   var watchdog = plan.stall.map(limits => Watchdog.new(limits, files))
 
   // Before the message only a watchdog examines the files, and seldom, to spare the file server.
@@ -246,10 +247,10 @@ fn watch(running: Renderer, plan: Plan, files: Layers, edit on_hang: OnHang) -> 
     }
 
     on_hang.log_problem()
-    observer.note_estimates()
+    log.note_estimates(observer.uploads.ss_problem)
   }
 
-  say("the renderer says that it's done")
+  note_message()
   var countdown = Countdown.new(plan.grace, plan.write_allowance)
   var events = WriteEvents.new()
   loop {
@@ -288,11 +289,12 @@ fn watch(running: Renderer, plan: Plan, files: Layers, edit on_hang: OnHang) -> 
     if step is not :end_renderer { on_hang.log_problem() }
     match step {
       :wait => {
-        observer.note_unready_layer(files, look.layers)
-        observer.note_estimates()
+        log.note_unready_layer(files, look.layers)
+        log.note_estimates(observer.uploads.ss_problem)
       }
-      :restart_grace => observer.note_activity(look.written)
-      :check_layers => countdown.record_check(observer.check(running, plan, files, is_excused))
+      :restart_grace => if not observer.is_blind { log.note_activity(look.written) }
+      :check_layers =>
+        countdown.record_check(observer.check(running, plan, files, is_excused, edit log))
       :end_renderer => {
         if on_hang.run_once(running, files, observer.survey.processes(), :hang, had_message: true) {
           continue
@@ -328,15 +330,13 @@ spec fn is_not_done() -> Bool {
           and last Observer.check returned false)))
 }
 
-// Gathers the evidence, and tells the log what's being waited for.
+// Gathers the evidence.
 type Observer {
   previous_look: MonotonicTime,
   survey: Survey = Survey.empty(),  // the latest one that succeeded
   uploads: Uploads = Uploads.new(),
   memory_files: MemoryFiles = MemoryFiles.new(),
   is_blind: Bool = false,
-  has_noted_estimates: Bool = false,
-  latest_news: Text = "",
 }
 
 fn Observer.look(edit self, running: Renderer, files: Layers, edit events: WriteEvents) -> Look {
@@ -393,10 +393,7 @@ fn Observer.survey_again(edit self, running: Renderer, examines_files: Bool) -> 
     found = running.survey(examines_files)
     (found, Output.take_relayed(), @uploads.count(found))
   } catch e {
-    if not @is_blind {
-      say("the renderer can't be inspected, and won't be ended until it can: {e}")
-    }
-
+    if not @is_blind { note_blindness(e) }
     @is_blind = true
     return none
   }
@@ -409,35 +406,6 @@ fn Observer.survey_again(edit self, running: Renderer, examines_files: Bool) -> 
   Size.of((try uploads.add_to_writes(try sent, written, elsewhere)) + spliced)
 }
 
-fn Observer.note_unready_layer(edit self, files: Layers, states: [State]) {
-  for at, layer in files.list() {
-    if states[at] is :not_ready(problem) {
-      @announce("waiting for layer {layer.name}: {problem.describe()}")
-      break
-    }
-  }
-}
-
-fn Observer.note_estimates(edit self) {
-  problem = @uploads.ss_problem else return
-  if not @has_noted_estimates {
-    say("uploads are only estimated, and may be missed: {problem.why}")
-  }
-
-  @has_noted_estimates = true
-}
-
-fn Observer.note_activity(edit self, written: Size?) {
-  if @is_blind { return }
-  why = if written is none {
-    "a helper's writes can't be counted"
-  } else {
-    "the renderer is still writing"
-  }
-
-  @announce("{why}, so the grace period starts again")
-}
-
 // Returns whether every layer passes. It gives up if the renderer exits or fails, since the checks
 // that count then have to start from scratch.
 fn Observer.check(
@@ -446,9 +414,10 @@ fn Observer.check(
   plan: Plan,
   files: Layers,
   is_excused: Bool,
+  edit log: Narrator,
 ) -> Bool {
   claim if result { Observer.check_each returned true }
-  claim before Observer.check_each(_, checker, checked) {
+  claim before Observer.check_each(_, checker, checked, _) {
     checker == plan.checker and identical(checked, files)
   }
 
@@ -457,19 +426,17 @@ fn Observer.check(
   }
 
   all_passed = tasks.cancel_when(
-    () => @check_each(plan.checker, files),
+    () => @check_each(plan.checker, files, edit log),
     () => running.wait_for_end_or_failure(look_interval, is_excused),
   )
 
-  if all_passed {
-    say("every layer passes its check, so a grace period of {plan.grace} begins")
-  }
+  if all_passed { log.note_grace_period(plan.grace) }
 
   @previous_look = Clock.monotonic()  // The time spent checking isn't part of the grace period.
   all_passed
 }
 
-fn Observer.check_each(edit self, checker: Checker, files: Layers) -> Bool {
+fn Observer.check_each(self, checker: Checker, files: Layers, edit log: Narrator) -> Bool {
   claim if result {
     every layer in files.list() {
       any Checker.check(_, checked) returned finding {
@@ -480,16 +447,10 @@ fn Observer.check_each(edit self, checker: Checker, files: Layers) -> Bool {
 
   for layer in files.list() {
     if checker.check(layer) is :failed(why) {
-      if not tasks.is_canceled() { @announce("waiting for layer {layer.name}: {why}") }
+      if not tasks.is_canceled() { log.note_bad_layer(layer, why) }
       return false
     }
   }
 
-  @latest_news = ""
   true
-}
-
-fn Observer.announce(edit self, news: Str) {
-  if news != @latest_news { say(news) }
-  @latest_news = news
 }
