@@ -73,8 +73,7 @@ fn open_terminal() -> (Conn, Conn) {
 }
 
 // Waits for all of its processes to end. Returns none if some are still running after that time.
-// Unless a failure `is_excused`, it kills the helpers of a first process that has failed.
-pub fn Renderer.wait(self, time: Duration, is_excused: Bool = false) -> Ending? {
+pub fn Renderer.wait(self, time: Duration) -> Ending? {
   claim if succeeds { result is not some(:forced | :survived | :stalled(_)) }
   claim if fails { tasks.Tasks.canceled returned true }
   claim if succeeds {
@@ -89,13 +88,6 @@ pub fn Renderer.wait(self, time: Duration, is_excused: Bool = false) -> Ending? 
     last exec.wait_for_end returned status and status == :killed(signal)
   }
 
-  // Waiting only kills what a failed renderer has left behind.
-  claim before Exec.signal(_, _, _) { last Renderer.has_failed returned true }
-  claim before Renderer.kill_all(_, _) { not is_excused and last Renderer.has_failed returned true }
-  claim never uses ProcessControl except [Renderer.kill_all]
-
-  // A render that has failed has nothing to wait for, so its helpers mustn't hold the machine.
-  if not is_excused and @has_failed() { @kill_all([]) }
   match tasks.limit_waits(time, () => exec.wait_for_end(@child)) {
     :exited(code) => :exited(code)
     :killed(signal) => :crashed(signal)
@@ -104,8 +96,17 @@ pub fn Renderer.wait(self, time: Duration, is_excused: Bool = false) -> Ending? 
   }
 }
 
+// A render that has failed has nothing to wait for, so its helpers mustn't hold the machine.
+pub fn Renderer.kill_if_failed(self) {
+  claim before Exec.signal(_, _, _) { last Renderer.has_failed returned true }
+  claim before Renderer.kill_all(_, _) { last Renderer.has_failed returned true }
+  claim never uses ProcessControl except [Renderer.kill_all]
+
+  if @has_failed() { @kill_all([]) }
+}
+
 // The first process stays a zombie for as long as it has helpers, and /proc shows how it ended.
-fn Renderer.has_failed(self) -> Bool {
+pub fn Renderer.has_failed(self) -> Bool {
   // This gets the renderer killed at once, so it takes a sight of the failure.
   claim result
     == (last processes.status(pid) returned some(seen)
@@ -138,13 +139,9 @@ fn Renderer.first_is_dead(self) -> Bool {
   first?.is_dead == true
 }
 
-// Returns once it has ended or its first process has failed, or if the task is canceled. It leaves
-// the rest to `wait`.
-pub fn Renderer.wait_for_end_or_failure(self, look_interval: Duration, is_excused: Bool) {
-  while (is_excused or not @has_failed()) and not tasks.is_canceled() {
-    answer = tasks.limit_waits(look_interval, () => Exec.wait_without_reaping(@child))
-    if answer is not :timed_out { return }
-  }
+// Unlike `wait`, this leaves its exit status to be collected.
+pub fn Renderer.ends_within(self, time: Duration) -> Bool {
+  tasks.limit_waits(time, () => Exec.wait_without_reaping(@child)) is not :timed_out
 }
 
 pub fn Renderer.survey(self, examines_files: Bool) -> Survey {
@@ -192,7 +189,7 @@ pub fn Renderer.kill(self, known: [ProcessId], patience: Duration, cause: Cause)
 
   claim before Renderer.first_is_dead(_) { Exec.signal never called }
   claim before Exec.signal(_, signal, whole_group) { signal is :kill and whole_group }
-  claim before Renderer.wait(_, _, _) { Exec.signal called }
+  claim before Renderer.wait(_, _) { Exec.signal called }
 
   // A full log can't put off the kill.
   claim before Log.line(_) { Exec.signal called }
@@ -206,6 +203,7 @@ pub fn Renderer.kill(self, known: [ProcessId], patience: Duration, cause: Cause)
   was_dead = @first_is_dead()
   @kill_all(known)
   say("{cause.reason}, so the renderer is being ended")
+  if @has_failed() { @kill_all([]) }  // This gives any that were missed a second try.
   ending = @wait(patience) else return cause.ending(has_survived: true)
 
   // The runtime stops waiting after some seconds, and a large renderer can take longer to die.

@@ -12,6 +12,7 @@ import ./processes { Survey }
 import ./relay { Messages, Output, OutputState, Sources }
 import ./renderer { Cause, Interrupted, Launch, NotStarted, Renderer }
 import ./stall { Limits, Stall }
+import ./stopwatch { Stopwatch }
 import ./uploads { Uploads }
 import ./verdict { Ending }
 import ./watchdog { Watchdog }
@@ -29,7 +30,6 @@ pub data Plan {
 } where stall is none or stall?.bytes == write_allowance
 
 const look_interval = 250ms
-const longest_counted_gap = 1s
 
 pub fn render(plan: Plan, files: Layers) -> Ending {
   claim if result is :forced { Renderer.kill returned :forced or ended_after_command(:hang) }
@@ -52,8 +52,13 @@ pub fn render(plan: Plan, files: Layers) -> Ending {
   // Apart from `watch`, only a request to stop wrapup ends the renderer. A check only signals its
   // own command.
   claim before Renderer.stop(_) { watch failed _ }
-  claim never uses Exec.signal except [Renderer.wait, Renderer.kill, Renderer.stop, Checker.run]
-  claim never uses ProcessControl except [Renderer.wait, Renderer.kill]
+  claim never uses Exec.signal except [
+    Renderer.kill_if_failed,
+    Renderer.kill,
+    Renderer.stop,
+    Checker.run,
+  ]
+  claim never uses ProcessControl except [Renderer.kill_if_failed, Renderer.kill]
   claim never uses Renderer.kill except [watch]
 
   // The command is the plan's, and comes before any attempt to end the renderer.
@@ -106,7 +111,7 @@ fn watch(running: Renderer, plan: Plan, files: Layers, edit on_hang: OnHang) -> 
   claim before Renderer.kill(_, _, _, cause) {
     if cause is :hang {
       Output.has_message returned true
-        and last Observer.check returned true
+        and last check_layers returned true
         and last Countdown.observe returned :end_renderer
     }
   }
@@ -119,9 +124,9 @@ fn watch(running: Renderer, plan: Plan, files: Layers, edit on_hang: OnHang) -> 
 
   claim before Stall.observe(stall, signs) {
     plan.stall == stall.limits
-      and last Observer.count_time returned elapsed
+      and last Stopwatch.lap returned elapsed
       and signs.elapsed <= elapsed
-      and Observer.count_time.calls.size == looks_used() + 1
+      and Stopwatch.lap.calls.size == looks_used() + 1
       and last Observer.survey_again returned written
       and signs.written == written
   }
@@ -135,7 +140,7 @@ fn watch(running: Renderer, plan: Plan, files: Layers, edit on_hang: OnHang) -> 
   claim before OnHang.run_once(_, _, _, known, cause, _) {
     last Renderer.survey returned survey and known == survey.processes() and match cause {
       :hang => Output.has_message returned true
-        and last Observer.check returned true
+        and last check_layers returned true
         and last Countdown.observe returned :end_renderer
       :stall => last Stall.observe returned true and is_not_done()
     }
@@ -148,7 +153,13 @@ fn watch(running: Renderer, plan: Plan, files: Layers, edit on_hang: OnHang) -> 
     after OnHang.run_once returned true { Observer.survey_again called }
   }
 
+  // Or cutting off the helpers of one whose failure is going to count as a success.
+  claim before Renderer.kill_if_failed(_) { not last OnHang.has_settled returned true }
+
   claim before Checker.check(_, _) { Output.has_message returned true }
+  claim before check_layers(checker, checked, _) {
+    checker == plan.checker and identical(checked, files)
+  }
 
   // The countdown has the plan's limits, and is given each look once, as soon as it's taken.
   claim before Countdown.observe(countdown, look) {
@@ -158,12 +169,13 @@ fn watch(running: Renderer, plan: Plan, files: Layers, edit on_hang: OnHang) -> 
       and Observer.look.calls.size == Countdown.observe.calls.size + 1
   }
 
-  // A grace period only begins with a round of checks of its own.
+  // A grace period only begins with a round of checks of its own, and their time isn't part of it.
   claim before Countdown.record_check(_, all_passed) {
     last Countdown.observe returned :check_layers
-      and last Observer.check returned answer
+      and last check_layers returned answer
       and answer == all_passed
-      and Observer.check.calls.size == Countdown.record_check.calls.size + 1
+      and check_layers.calls.size == Countdown.record_check.calls.size + 1
+      and after check_layers returned _ { Stopwatch.restart called }
   }
 
   // The harm to avoid is killing a renderer that was last seen with unfinished work, or wasn't
@@ -222,21 +234,22 @@ fn watch(running: Renderer, plan: Plan, files: Layers, edit on_hang: OnHang) -> 
     }
   }
 
-  var observer = Observer { previous_look: Clock.monotonic() }
+  var observer = Observer {}, stopwatch = Stopwatch.new()
   var log = Narrator.new()
   var watchdog = plan.stall.map(limits => Watchdog.new(limits, files))
 
   // Before the message only a watchdog examines the files, and seldom, to spare the file server.
   while not Output.has_message() {
     invariant watchdog?.stall.limits == plan.stall
-    invariant if watchdog is not none { Observer.count_time.calls.size == looks_used() }
+    invariant if watchdog is not none { Stopwatch.lap.calls.size == looks_used() }
     invariant identical(on_hang.hook, old on_hang.hook)
     invariant is_latest_run(on_hang) and on_hang.latest?.cause != :hang
 
+    running.kill_if_failed()
     if running.wait(look_interval) is some(ending) { return ending }
     edit on_guard = watchdog else continue
     written = observer.survey_again(running, examines_files: on_guard.stall.needs_layers())
-    elapsed = observer.count_time()
+    elapsed = stopwatch.lap()
     if on_guard.has_stalled(observer.survey, written, elapsed, may_be_done: false)
         and not Output.has_message() {
       if on_hang.run_once(running, files, observer.survey.processes(), :stall, had_message: false) {
@@ -254,22 +267,23 @@ fn watch(running: Renderer, plan: Plan, files: Layers, edit on_hang: OnHang) -> 
   var countdown = Countdown.new(plan.grace, plan.write_allowance)
   var events = WriteEvents.new()
   loop {
-    invariant if countdown.phase is :in_grace(_, _) { last Observer.check returned true }
+    invariant if countdown.phase is :in_grace(_, _) { last check_layers returned true }
     invariant if countdown.phase is :in_grace(_, bytes_left) { bytes_left <= plan.write_allowance }
     invariant (countdown.grace, countdown.allowance) == (plan.grace, plan.write_allowance)
     invariant Observer.look.calls.size == Countdown.observe.calls.size
-    invariant Observer.check.calls.size == Countdown.record_check.calls.size
-    invariant if countdown.phase is :rejected(_) { last Observer.check returned false }
+    invariant check_layers.calls.size == Countdown.record_check.calls.size
+    invariant if countdown.phase is :rejected(_) { last check_layers returned false }
     invariant watchdog?.stall.limits == plan.stall
-    invariant if watchdog is not none { Observer.count_time.calls.size == looks_used() }
+    invariant if watchdog is not none { Stopwatch.lap.calls.size == looks_used() }
     invariant identical(on_hang.hook, old on_hang.hook)
     invariant is_latest_run(on_hang)
 
     // A failure that won't spoil the frame mustn't cut off a helper that's still writing or
     // sending.
-    is_excused = on_hang.has_settled(:hang, files)
-    if running.wait(look_interval, is_excused) is some(ending) { return ending }
-    look = observer.look(running, files, edit events)
+    failure_counts = not on_hang.has_settled(:hang, files)
+    if failure_counts { running.kill_if_failed() }
+    if running.wait(look_interval) is some(ending) { return ending }
+    look = observer.look(running, files, edit events, edit stopwatch)
     was_done = countdown.may_be_done()
     step = countdown.observe(look)
 
@@ -293,8 +307,17 @@ fn watch(running: Renderer, plan: Plan, files: Layers, edit on_hang: OnHang) -> 
         log.note_estimates(observer.uploads.ss_problem)
       }
       :restart_grace => if not observer.is_blind { log.note_activity(look.written) }
-      :check_layers =>
-        countdown.record_check(observer.check(running, plan, files, is_excused, edit log))
+      :check_layers => {
+        // If the render ends meanwhile, the checks that count have to start from scratch.
+        all_passed = tasks.cancel_when(
+          () => check_layers(plan.checker, files, edit log),
+          () => wait_for_end(running, or_failure: failure_counts),
+        )
+
+        if all_passed { log.note_grace_period(plan.grace) }
+        stopwatch.restart()
+        countdown.record_check(all_passed)
+      }
       :end_renderer => {
         if on_hang.run_once(running, files, observer.survey.processes(), :hang, had_message: true) {
           continue
@@ -327,19 +350,24 @@ spec fn is_not_done() -> Bool {
       and (seen.layers.any(state => state is :not_ready(_))
         or (seen.layers == earlier.layers
           and earlier.phase is :rejected(_)
-          and last Observer.check returned false)))
+          and last check_layers returned false)))
 }
 
 // Gathers the evidence.
 type Observer {
-  previous_look: MonotonicTime,
   survey: Survey = Survey.empty(),  // the latest one that succeeded
   uploads: Uploads = Uploads.new(),
   memory_files: MemoryFiles = MemoryFiles.new(),
   is_blind: Bool = false,
 }
 
-fn Observer.look(edit self, running: Renderer, files: Layers, edit events: WriteEvents) -> Look {
+fn Observer.look(
+  edit self,
+  running: Renderer,
+  files: Layers,
+  edit events: WriteEvents,
+  edit stopwatch: Stopwatch,
+) -> Look {
   // A look holds what has just been found in the files and in /proc.
   claim last Layers.look(looked_at, _, open_files) returned states
     and identical(looked_at, files)
@@ -362,22 +390,12 @@ fn Observer.look(edit self, running: Renderer, files: Layers, edit events: Write
   // One that could lead to the kill isn't held up by the log.
   claim if result.written is not none { Log.line never called }
 
-  // It never counts more time than the clock shows since the previous one.
-  claim last Clock.monotonic returned now
-    and now == @previous_look
-    and result.elapsed <= max(now - old @previous_look, 0s)
+  // Its time is the stopwatch's.
+  claim last Stopwatch.lap returned elapsed and elapsed == result.elapsed
 
   written = @survey_again(running, examines_files: true)
   states = files.look(edit events, @survey.open_files)
-  Look { layers: states, written, elapsed: @count_time() }
-}
-
-// A renderer isn't quiet of its own accord while its output is backed up. A long gap between looks
-// means the same, or else that the farm suspended the whole job.
-fn Observer.count_time(edit self) -> Elapsed {
-  now = Clock.monotonic()
-  gap = now - replace(edit @previous_look, now)
-  if Output.is_backed_up() { 0s } else { min(gap, longest_counted_gap) }
+  Look { layers: states, written, elapsed: stopwatch.lap() }
 }
 
 // Returns the bytes written or sent since the previous survey, or none if that isn't known.
@@ -406,37 +424,15 @@ fn Observer.survey_again(edit self, running: Renderer, examines_files: Bool) -> 
   Size.of((try uploads.add_to_writes(try sent, written, elsewhere)) + spliced)
 }
 
-// Returns whether every layer passes. It gives up if the renderer exits or fails, since the checks
-// that count then have to start from scratch.
-fn Observer.check(
-  edit self,
-  running: Renderer,
-  plan: Plan,
-  files: Layers,
-  is_excused: Bool,
-  edit log: Narrator,
-) -> Bool {
-  claim if result { Observer.check_each returned true }
-  claim before Observer.check_each(_, checker, checked, _) {
-    checker == plan.checker and identical(checked, files)
+// Returns early if the task is canceled.
+fn wait_for_end(running: Renderer, or_failure: Bool) {
+  while not (or_failure and running.has_failed()) and not tasks.is_canceled() {
+    if running.ends_within(look_interval) { return }
   }
-
-  claim after Observer.check_each returned _ {
-    last Clock.monotonic returned now and now == @previous_look
-  }
-
-  all_passed = tasks.cancel_when(
-    () => @check_each(plan.checker, files, edit log),
-    () => running.wait_for_end_or_failure(look_interval, is_excused),
-  )
-
-  if all_passed { log.note_grace_period(plan.grace) }
-
-  @previous_look = Clock.monotonic()  // The time spent checking isn't part of the grace period.
-  all_passed
 }
 
-fn Observer.check_each(self, checker: Checker, files: Layers, edit log: Narrator) -> Bool {
+// Returns whether every layer passes, and stops at the first that doesn't.
+fn check_layers(checker: Checker, files: Layers, edit log: Narrator) -> Bool {
   claim if result {
     every layer in files.list() {
       any Checker.check(_, checked) returned finding {
