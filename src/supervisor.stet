@@ -3,12 +3,11 @@ import io
 import tasks
 import unix
 import ./checker { Checker }
-import ./countdown { Countdown, Elapsed, Look }
-import ./layers { Layers, State }
-import ./memory_files { MemoryFiles }
-import ./narrator { Narrator, note_blindness, note_message }
+import ./countdown { Countdown }
+import ./layers { Layers }
+import ./narrator { Narrator, note_message }
+import ./observer { Observer }
 import ./on_hang { Hook, OnHang }
-import ./processes { Survey }
 import ./relay { Messages, Output, OutputState, Sources }
 import ./renderer { Cause, Interrupted, Launch, NotStarted, Renderer }
 import ./stall { Limits, Stall }
@@ -16,7 +15,6 @@ import ./stopwatch { Stopwatch }
 import ./uploads { Uploads }
 import ./verdict { Ending }
 import ./watchdog { Watchdog }
-import ./write_events { WriteEvents }
 
 pub data Plan {
   launch: Launch,
@@ -196,6 +194,7 @@ fn watch(running: Renderer, plan: Plan, files: Layers, edit on_hang: OnHang) -> 
 
   // That look mustn't go stale, and a line for the log can wait for any length of time.
   claim before Log.line(_) { Observer.look.calls.size == Countdown.observe.calls.size }
+
   claim before Renderer.kill(_, _, _, _) {
     after Countdown.observe returned :end_renderer {
       Log.line never called or Countdown.observe called
@@ -234,7 +233,7 @@ fn watch(running: Renderer, plan: Plan, files: Layers, edit on_hang: OnHang) -> 
     }
   }
 
-  var observer = Observer {}, stopwatch = Stopwatch.new()
+  var observer = Observer.new(), stopwatch = Stopwatch.new()
   var log = Narrator.new()
   var watchdog = plan.stall.map(limits => Watchdog.new(limits, files))
 
@@ -265,7 +264,6 @@ fn watch(running: Renderer, plan: Plan, files: Layers, edit on_hang: OnHang) -> 
 
   note_message()
   var countdown = Countdown.new(plan.grace, plan.write_allowance)
-  var events = WriteEvents.new()
   loop {
     invariant if countdown.phase is :in_grace(_, _) { last check_layers returned true }
     invariant if countdown.phase is :in_grace(_, bytes_left) { bytes_left <= plan.write_allowance }
@@ -283,7 +281,7 @@ fn watch(running: Renderer, plan: Plan, files: Layers, edit on_hang: OnHang) -> 
     failure_counts = not on_hang.has_settled(:hang, files)
     if failure_counts { running.kill_if_failed() }
     if running.wait(look_interval) is some(ending) { return ending }
-    look = observer.look(running, files, edit events, edit stopwatch)
+    look = observer.look(running, files, edit stopwatch)
     was_done = countdown.may_be_done()
     step = countdown.observe(look)
 
@@ -351,77 +349,6 @@ spec fn is_not_done() -> Bool {
         or (seen.layers == earlier.layers
           and earlier.phase is :rejected(_)
           and last check_layers returned false)))
-}
-
-// Gathers the evidence.
-type Observer {
-  survey: Survey = Survey.empty(),  // the latest one that succeeded
-  uploads: Uploads = Uploads.new(),
-  memory_files: MemoryFiles = MemoryFiles.new(),
-  is_blind: Bool = false,
-}
-
-fn Observer.look(
-  edit self,
-  running: Renderer,
-  files: Layers,
-  edit events: WriteEvents,
-  edit stopwatch: Stopwatch,
-) -> Look {
-  // A look holds what has just been found in the files and in /proc.
-  claim last Layers.look(looked_at, _, open_files) returned states
-    and identical(looked_at, files)
-    and identical(open_files, @survey.open_files)
-    and states == result.layers
-  claim if result.written is some(bytes) {
-    last Renderer.survey returned survey
-      and identical(survey, @survey)
-      and survey.written_since(old @survey) is some(written)
-      and last Uploads.count(_, counted) returned some(sent)
-      and identical(counted, survey)
-      and last MemoryFiles.count(_, examined, _) returned some(spliced)
-      and identical(examined, survey)
-      and max(written, sent) + spliced <= bytes <= written + sent + spliced
-  }
-
-  // A second count would lose the first one's bytes.
-  claim Uploads.count.calls.size <= 1 and MemoryFiles.count.calls.size <= 1
-
-  // One that could lead to the kill isn't held up by the log.
-  claim if result.written is not none { Log.line never called }
-
-  // Its time is the stopwatch's.
-  claim last Stopwatch.lap returned elapsed and elapsed == result.elapsed
-
-  written = @survey_again(running, examines_files: true)
-  states = files.look(edit events, @survey.open_files)
-  Look { layers: states, written, elapsed: stopwatch.lap() }
-}
-
-// Returns the bytes written or sent since the previous survey, or none if that isn't known.
-fn Observer.survey_again(edit self, running: Renderer, examines_files: Bool) -> Size? {
-  claim if result is some(bytes) {
-    last Renderer.survey returned survey
-      and identical(survey, @survey)
-      and last Uploads.count returned some(sent)
-      and sent <= bytes
-  }
-
-  (survey, relayed, sent) = {
-    found = running.survey(examines_files)
-    (found, Output.take_relayed(), @uploads.count(found))
-  } catch e {
-    if not @is_blind { note_blindness(e) }
-    @is_blind = true
-    return none
-  }
-
-  @is_blind = false
-  earlier = replace(edit @survey, survey)
-  written = try @survey.written_since(earlier)
-  elsewhere = try Size.of((try @survey.stored_since(earlier)) + relayed)
-  spliced = try @memory_files.count(@survey, max(written - elsewhere, 0))
-  Size.of((try uploads.add_to_writes(try sent, written, elsewhere)) + spliced)
 }
 
 // Returns early if the task is canceled.
