@@ -84,9 +84,10 @@ pub fn OnHang.run_once(
   true
 }
 
-// A render that's given up on mustn't pass for one that hung earlier.
-pub fn OnHang.forget_hang(edit self) {
-  if @latest?.cause == :hang { @latest = none }
+// Call this before killing the renderer. A render that's given up on mustn't then pass for one that
+// hung earlier.
+pub fn OnHang.record_kill(edit self, cause: Cause) {
+  if cause is :stall and @latest?.cause == :hang { @latest = none }
 }
 
 // Says that the command was last run for this cause, and the renderer hasn't gone back to work.
