@@ -10,6 +10,7 @@ how, place, seconds = sys.argv[1:]
 piece, rounds = 65536, int(seconds) * 20
 zeros = os.open("/dev/zero", os.O_RDONLY)
 pipe_out, pipe_in = os.pipe()
+writers = []
 
 
 # Each place returns a descriptor.
@@ -33,6 +34,13 @@ def allocated():
     file = memfd()
     os.posix_fallocate(file, 0, piece * rounds)
     return file
+
+
+def read_only():
+    file = allocated()
+    reader = os.open(f"/proc/self/fd/{file}", os.O_RDONLY)
+    os.close(file)
+    return reader
 
 
 def log():
@@ -77,6 +85,14 @@ def idle(at):
 
 def read(at):
     os.read(target, piece)
+
+
+def reopen(at):
+    """It's open for writing in every other half second."""
+    if at // piece % 20 < 10:
+        writers.append(open(f"/proc/self/fd/{target}", "r+b"))
+    else:
+        writers.clear()
 
 
 def resize(at):

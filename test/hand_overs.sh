@@ -47,6 +47,7 @@ finish
 
 try does_not_count idle allocated unix_socket
 try does_not_count read allocated
+try does_not_count reopen read_only
 try does_not_count resize tmpfs
 try does_not_count seek_and_mark allocated
 try does_not_count trickle tmpfs
