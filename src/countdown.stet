@@ -8,7 +8,7 @@ import ./layers { State }
 pub data Look {
   layers: List<State>,
   // The bytes that the renderer wrote or sent anywhere, or none if they can't all be counted.
-  written: Size?,
+  bytes_out: Size?,
   elapsed: Elapsed,
 }
 
@@ -42,7 +42,7 @@ pub fn Countdown.observe(edit self, look: Look) -> Step {
   claim (result is :end_renderer)
     == (is_undisturbed(old @layers, look)
       and old @phase is :in_grace(time_left, bytes_left)
-      and look.written is some(bytes)
+      and look.bytes_out is some(bytes)
       and bytes <= bytes_left
       and look.elapsed >= time_left)
 
@@ -56,7 +56,7 @@ pub fn Countdown.observe(edit self, look: Look) -> Step {
   // A look never begins a grace period, and takes from one just the time and bytes that it saw.
   claim if @phase is :in_grace(_, _) { old @phase is :in_grace(_, _) }
   claim if old @phase is :in_grace(time_left, bytes_left) and is_undisturbed(old @layers, look) {
-    if look.written is some(bytes) and bytes <= bytes_left {
+    if look.bytes_out is some(bytes) and bytes <= bytes_left {
       @phase == :in_grace(time_left - look.elapsed, bytes_left - bytes)
     } else {
       @phase == :in_grace(@grace, @allowance)
@@ -86,7 +86,7 @@ pub fn Countdown.observe(edit self, look: Look) -> Step {
       if look.elapsed >= retry_in { :check_layers } else { :wait }
     }
     :in_grace(time_left, bytes_left) => {
-      if look.written is some(bytes) and bytes <= bytes_left {
+      if look.bytes_out is some(bytes) and bytes <= bytes_left {
         @phase = :in_grace(time_left - look.elapsed, bytes_left - bytes)
         if look.elapsed >= time_left { :end_renderer } else { :wait }
       } else {

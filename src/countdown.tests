@@ -7,7 +7,7 @@ fn version(size: Int) -> State {
 }
 
 fn idle(depth: State = version(1)) -> Look {
-  Look { layers: [version(1), depth], written: 0, elapsed: 1s }
+  Look { layers: [version(1), depth], bytes_out: 0, elapsed: 1s }
 }
 
 // A countdown whose three seconds of grace have just begun.
@@ -35,7 +35,7 @@ test "a write in the last moment needs a new check and a whole new grace period"
 
 test "small writes elsewhere add up" {
   var countdown = in_grace()
-  logging = Look { ..idle(), written: 40 }
+  logging = Look { ..idle(), bytes_out: 40 }
   expect countdown.steps([logging, logging, logging]) == [:wait, :wait, :restart_grace]
   expect countdown.steps([logging, logging, idle()]) == [:wait, :wait, :end_renderer]
 }
@@ -59,15 +59,15 @@ test "it ends a renderer after three undisturbed seconds since a passed check, a
     if second is :writes { size += 1 }
     looks.push(match second {
       :idle | :still | :calm | :quiet | :writes => idle(version(size))
-      :logs => Look { ..idle(version(size)), written: 1 }
-      :hides => Look { ..idle(version(size)), written: none }
+      :logs => Look { ..idle(version(size)), bytes_out: 1 }
+      :hides => Look { ..idle(version(size)), bytes_out: none }
       :holds_open => idle(:not_ready(:open))
     })
 
     is_due = passed_at is some(at)
       and now - at >= 3
       and looks[at..].all(look => look.layers == looks[at].layers)
-      and looks.last_items(3).all(look => look.written == 0)
+      and looks.last_items(3).all(look => look.bytes_out == 0)
     step = countdown.observe(looks[now])
     expect (step is :end_renderer) == is_due
     if is_due { return }

@@ -16,7 +16,7 @@ pub type Meter { known: Map<Int, Reading> = Map() }
 data Reading { parent: Int, start_time: Int, own_ticks: Size = 0, totals: Totals = Totals {} }
 
 // The counts that grow when a process waits for another.
-data Totals { child_ticks: Size = 0, by_calls: Size = 0, from_storage: Size = 0 }
+data Totals { child_ticks: Size = 0, read_by_calls: Size = 0, read_from_storage: Size = 0 }
 
 pub fn Meter.new() -> Meter { Meter {} }
 
@@ -38,8 +38,10 @@ pub fn Meter.advance(edit self, survey: Survey) -> Usage? {
     ticks += max(now.own_ticks - before.own_ticks, 0)
     ticks += growth(before.totals.child_ticks, now.totals.child_ticks, counted.child_ticks)
     bytes += max(
-      growth(before.totals.by_calls, now.totals.by_calls, counted.by_calls),
-      growth(before.totals.from_storage, now.totals.from_storage, counted.from_storage),
+      growth(before.totals.read_by_calls, now.totals.read_by_calls, counted.read_by_calls),
+      growth(
+        before.totals.read_from_storage, now.totals.read_from_storage, counted.read_from_storage,
+      ),
     )
 
     @known[pid] = now
@@ -52,16 +54,19 @@ fn Reading.is_of(self, member: Member) -> Bool { @start_time == member.status.st
 
 // A process whose counters can no longer be read keeps the ones that it had.
 fn Reading.updated(self, member: Member) -> Reading {
-  counters = member.counters
-    else Counters { read_by_calls: @totals.by_calls, from_storage: @totals.from_storage }
+  counters = member.counters else Counters {
+    read_by_calls: @totals.read_by_calls,
+    read_from_storage: @totals.read_from_storage,
+  }
+
   Reading {
     parent: member.status.parent,
     start_time: member.status.start_time,
     own_ticks: member.status.own_ticks,
     totals: Totals {
       child_ticks: member.status.child_ticks,
-      by_calls: counters.read_by_calls,
-      from_storage: counters.from_storage,
+      read_by_calls: counters.read_by_calls,
+      read_from_storage: counters.read_from_storage,
     },
   }
 }
@@ -86,8 +91,8 @@ fn inheritances(earlier: Map<Int, Reading>, members: Map<Int, Member>) -> Map<In
     while gone.get(heir) is some(ancestor) { heir = ancestor.parent }
     edit totals = by_heir.get_or_insert(heir, Totals {})
     totals.child_ticks += reading.own_ticks + reading.totals.child_ticks
-    totals.by_calls += reading.totals.by_calls
-    totals.from_storage += reading.totals.from_storage
+    totals.read_by_calls += reading.totals.read_by_calls
+    totals.read_from_storage += reading.totals.read_from_storage
   }
 
   by_heir

@@ -8,7 +8,7 @@ import ./stall { Limits, Stall }
 import ./stopwatch { Stopwatch }
 import ./watchdog { Watchdog }
 
-pub type Action = wait | restart_grace(written: Size?) | check_layers | end(Cause)
+pub type Action = wait | restart_grace(bytes_out: Size?) | check_layers | end(Cause)
 
 pub type Monitor {
   pub readonly observer: Observer = Observer.new(),
@@ -46,8 +46,8 @@ pub fn Monitor.look(edit self, running: Renderer, files: Layers, has_message: Bo
     last Stopwatch.lap returned elapsed
       and signs.elapsed <= elapsed
       and Stopwatch.lap.calls.size == Stall.observe.calls.size + 1
-      and last Observer.survey_again returned written
-      and signs.written == written
+      and last Observer.survey_again returned bytes_out
+      and signs.bytes_out == bytes_out
   }
 
   if has_message { @look_after_message(running, files) } else { @look_before_message(running) }
@@ -56,9 +56,9 @@ pub fn Monitor.look(edit self, running: Renderer, files: Layers, has_message: Bo
 // Only a watchdog examines the files at this stage, and seldom, to spare the file server.
 fn Monitor.look_before_message(edit self, running: Renderer) -> Action {
   edit watchdog = @watchdog else return :wait
-  written = @observer.survey_again(running, examines_files: watchdog.stall.needs_layers())
+  bytes_out = @observer.survey_again(running, examines_files: watchdog.stall.needs_layers())
   elapsed = @stopwatch.lap()
-  has_stalled = watchdog.has_stalled(@observer.survey, written, elapsed, may_be_done: false)
+  has_stalled = watchdog.has_stalled(@observer.survey, bytes_out, elapsed, may_be_done: false)
   if has_stalled and not Output.has_message() { :end(:stall) } else { :wait }
 }
 
@@ -67,7 +67,7 @@ fn Monitor.look_after_message(edit self, running: Renderer, files: Layers) -> Ac
   was_done = @countdown.may_be_done()
   action: Action = match @countdown.observe(look) {
     :wait => :wait
-    :restart_grace => :restart_grace(look.written)
+    :restart_grace => :restart_grace(look.bytes_out)
     :check_layers => :check_layers
     :end_renderer => return :end(:hang)
   }
@@ -75,7 +75,7 @@ fn Monitor.look_after_message(edit self, running: Renderer, files: Layers) -> Ac
   // The message starts a stall period in full, and so does the look that voids a grace period.
   may_be_done = was_done or @countdown.may_be_done()
   edit watchdog = @watchdog else return action
-  has_stalled = watchdog.has_stalled(@observer.survey, look.written, look.elapsed, may_be_done)
+  has_stalled = watchdog.has_stalled(@observer.survey, look.bytes_out, look.elapsed, may_be_done)
   if has_stalled { :end(:stall) } else { action }
 }
 

@@ -26,8 +26,8 @@ pub fn Narrator.note_grace_period(edit self, grace: Duration) {
   say("every layer passes its check, so a grace period of {grace} begins")
 }
 
-pub fn Narrator.note_activity(edit self, written: Size?) {
-  why = if written is none {
+pub fn Narrator.note_activity(edit self, bytes_out: Size?) {
+  why = if bytes_out is none {
     "a helper's writes can't be counted"
   } else {
     "the renderer is still writing"

@@ -32,7 +32,7 @@ pub fn Observer.look(
     and identical(looked_at, files)
     and identical(open_files, @survey.open_files)
     and states == result.layers
-  claim if result.written is some(bytes) {
+  claim if result.bytes_out is some(bytes) {
     last Renderer.survey returned survey
       and identical(survey, @survey)
       and survey.written_since(old @survey) is some(written)
@@ -47,16 +47,16 @@ pub fn Observer.look(
   claim Uploads.count.calls.size <= 1 and MemoryFiles.count.calls.size <= 1
 
   // One that could lead to the kill isn't held up by the log.
-  claim if result.written is not none { Log.line never called }
+  claim if result.bytes_out is not none { Log.line never called }
 
   // Its time is the stopwatch's.
   claim last Stopwatch.lap returned elapsed and elapsed == result.elapsed
 
-  written = @survey_again(running, examines_files: true)
+  bytes_out = @survey_again(running, examines_files: true)
   var events = @events.take() else WriteEvents.new()
   states = files.look(edit events, @survey.open_files)
   @events = events
-  Look { layers: states, written, elapsed: stopwatch.lap() }
+  Look { layers: states, bytes_out, elapsed: stopwatch.lap() }
 }
 
 // Returns the bytes written or sent since the previous survey, or none if that isn't known.

@@ -54,21 +54,20 @@ fn sum_of(first: [u8], second: [u8]) -> Size? {
 }
 
 // The counters in /proc/PID/io, which include those of the children that it has waited for.
-// Only `by_calls` sees a pipe or a disk in memory, and only `to_storage` sees a mapped file. Those
-// count writes, and the other two count reads in the same ways.
+// Only those for calls see a pipe or a file in memory, and only those for storage see a mapping.
 pub data Counters {
-  by_calls: Size = 0,
-  to_storage: Size = 0,
+  written_by_calls: Size = 0,
+  written_to_storage: Size = 0,
   read_by_calls: Size = 0,
-  from_storage: Size = 0,
+  read_from_storage: Size = 0,
 }
 
 pub fn parse_counters(text: [u8]) -> Counters? {
   Counters {
-    by_calls: try Size.of(try number_after("wchar:", text, 10)),
-    to_storage: try Size.of(try number_after("write_bytes:", text, 10)),
+    written_by_calls: try Size.of(try number_after("wchar:", text, 10)),
+    written_to_storage: try Size.of(try number_after("write_bytes:", text, 10)),
     read_by_calls: try Size.of(try number_after("rchar:", text, 10)),
-    from_storage: try Size.of(try number_after("read_bytes:", text, 10)),
+    read_from_storage: try Size.of(try number_after("read_bytes:", text, 10)),
   }
 }
 

@@ -33,7 +33,13 @@ expect parse_status("2342 (sh) S 2341") is none
 
 expect parse_counters(
   "rchar: 1\nwchar: 20\nread_bytes: 512\ncancelled_write_bytes: 7\nwrite_bytes: 4096\n"
-) == Counters { by_calls: 20, to_storage: 4096, read_by_calls: 1, from_storage: 512 }
+)
+  == Counters {
+    written_by_calls: 20,
+    written_to_storage: 4096,
+    read_by_calls: 1,
+    read_from_storage: 512,
+  }
 
 expect parse_counters("rchar: 1\nwchar: 20\n") is none
 

@@ -85,7 +85,10 @@ pub fn Survey.written_since(self, earlier: Survey) -> Size? {
   var total: i128 = 0
   for process, now in @counters {
     before = earlier.counters.get(process) else Counters {}
-    total += max(now.by_calls - before.by_calls, now.to_storage - before.to_storage)
+    total += max(
+      now.written_by_calls - before.written_by_calls,
+      now.written_to_storage - before.written_to_storage,
+    )
   }
 
   Size.of(total)
@@ -95,7 +98,7 @@ pub fn Survey.written_since(self, earlier: Survey) -> Size? {
 pub fn Survey.stored_since(self, earlier: Survey) -> Size? {
   var total: i128 = 0
   for process, now in @counters {
-    total += now.to_storage - (earlier.counters.get(process)?.to_storage else 0)
+    total += now.written_to_storage - (earlier.counters.get(process)?.written_to_storage else 0)
   }
 
   Size.of(total)
@@ -215,7 +218,7 @@ fn tracker_counters(pid: Int) -> Counters {
       ..total,
       read_by_calls: Size.of(total.read_by_calls - own.read_by_calls)
         else fail io.error(own_file, :invalid),
-      from_storage: Size.of(total.from_storage - own.from_storage)
+      read_from_storage: Size.of(total.read_from_storage - own.read_from_storage)
         else fail io.error(own_file, :invalid),
     }
   }

@@ -8,7 +8,7 @@ pub data Limits { period: Duration, bytes: Size, cpu: Duration }
 // What was seen since the previous look. A count is none if it isn't known.
 pub data Signs {
   layers: LayerNews,
-  written: Size?,  // This includes what was sent.
+  bytes_out: Size?,  // what it wrote or sent
   usage: Usage?,
   has_printed_progress: Bool,
   may_be_done: Bool,  // Its checks or its grace period were due or under way.
@@ -21,7 +21,7 @@ pub type LayerNews = changed | unchanged | not_examined
 pub type Stall {
   pub readonly limits: Limits,
   pub readonly quiet_for: Duration = 0s,
-  pub readonly written: Size = 0,
+  pub readonly bytes_out: Size = 0,
   pub readonly bytes_read: Size = 0,
   pub readonly cpu: Duration = 0s,
   unexamined_for: Duration = 0s,
@@ -30,7 +30,7 @@ pub type Stall {
 
 pub fn Stall.new(limits: Limits) -> Stall {
   claim result.limits == limits
-  claim (result.quiet_for, result.written, result.bytes_read, result.cpu) == (0s, 0, 0, 0s)
+  claim (result.quiet_for, result.bytes_out, result.bytes_read, result.cpu) == (0s, 0, 0, 0s)
 
   Stall { limits }
 }
@@ -50,8 +50,8 @@ pub fn Stall.observe(edit self, signs: Signs) -> Bool {
     self == Stall.new(@limits)
   } else {
     @quiet_for == old @quiet_for + signs.elapsed
-      and signs.written is some(written)
-      and @written == old @written + written
+      and signs.bytes_out is some(bytes_out)
+      and @bytes_out == old @bytes_out + bytes_out
       and signs.usage is some(usage)
       and @bytes_read == old @bytes_read + usage.bytes_read
       and @cpu == old @cpu + usage.cpu
@@ -60,12 +60,12 @@ pub fn Stall.observe(edit self, signs: Signs) -> Bool {
   if signs.layers is not :changed
       and not signs.has_printed_progress
       and not signs.may_be_done
-      and signs.written is some(written)
+      and signs.bytes_out is some(bytes_out)
       and signs.usage is some(usage)
-      and @has_room_for(written, usage) {
+      and @has_room_for(bytes_out, usage) {
     had_run_out = @has_run_out()
     @quiet_for += signs.elapsed
-    @written += written
+    @bytes_out += bytes_out
     @bytes_read += usage.bytes_read
     @cpu += usage.cpu
     @unexamined_for = if signs.layers is :unchanged { 0s } else { @unexamined_for + signs.elapsed }
@@ -77,8 +77,8 @@ pub fn Stall.observe(edit self, signs: Signs) -> Bool {
   false
 }
 
-fn Stall.has_room_for(self, written: Size, usage: Usage) -> Bool {
-  @written + written <= @limits.bytes
+fn Stall.has_room_for(self, bytes_out: Size, usage: Usage) -> Bool {
+  @bytes_out + bytes_out <= @limits.bytes
     and @bytes_read + usage.bytes_read <= @limits.bytes
     and @cpu + usage.cpu <= @limits.cpu
 }
@@ -94,10 +94,10 @@ pub fn Stall.needs_layers(self) -> Bool {
 }
 
 spec fn shows_life(stall: Stall, signs: Signs) -> Bool {
-  written = signs.written else return true
+  bytes_out = signs.bytes_out else return true
   usage = signs.usage else return true
   signs.layers is :changed
-    or stall.written + written > stall.limits.bytes
+    or stall.bytes_out + bytes_out > stall.limits.bytes
     or stall.bytes_read + usage.bytes_read > stall.limits.bytes
     or stall.cpu + usage.cpu > stall.limits.cpu
     or signs.has_printed_progress

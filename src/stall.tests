@@ -1,6 +1,6 @@
 const idle = Signs {
   layers: :unchanged,
-  written: 0,
+  bytes_out: 0,
   usage: Usage { cpu: 0s, bytes_read: 0 },
   has_printed_progress: false,
   may_be_done: false,
@@ -26,13 +26,13 @@ type Second =
 fn Second.signs(self) -> Signs {
   match self {
     :idle | :still | :calm | :quiet => idle
-    :writes => Signs { ..idle, written: 1 }
+    :writes => Signs { ..idle, bytes_out: 1 }
     :reads => Signs { ..idle, usage: Usage { cpu: 0s, bytes_read: 1 } }
     :computes => Signs { ..idle, usage: Usage { cpu: 10ms, bytes_read: 0 } }
     :changes_a_layer => Signs { ..idle, layers: :changed }
     :prints => Signs { ..idle, has_printed_progress: true }
     :is_done => Signs { ..idle, may_be_done: true }
-    :hides => Signs { ..idle, written: none }
+    :hides => Signs { ..idle, bytes_out: none }
     :is_stopped => Signs { ..idle, elapsed: 0s }
     :unexamined => Signs { ..idle, layers: :not_examined }
   }

@@ -194,7 +194,7 @@ fn watch(running: Renderer, plan: Plan, files: Layers, edit on_hang: OnHang) -> 
         log.note_unready_layer(files, monitor.countdown.layers)
         log.note_estimates(monitor.observer.uploads.ss_problem)
       }
-      :restart_grace(written) => if not monitor.observer.is_blind { log.note_activity(written) }
+      :restart_grace(bytes_out) => if not monitor.observer.is_blind { log.note_activity(bytes_out) }
       :check_layers => {
         // If the render ends meanwhile, the checks that count have to start from scratch.
         all_passed = tasks.cancel_when(
@@ -273,7 +273,7 @@ spec fn was_seen_idle(cause: Cause, allowance: Size) -> Bool {
     and (cause is :stall
       or (last Observer.look returned look
         and look.layers.all(state => state is :ready(_, _))
-        and look.written is some(bytes)
+        and look.bytes_out is some(bytes)
         and bytes <= allowance))
 }
 

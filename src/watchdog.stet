@@ -25,7 +25,7 @@ pub fn Watchdog.new(limits: Limits, files: Layers) -> Watchdog {
 pub fn Watchdog.has_stalled(
   edit self,
   survey: Survey,
-  written: Size?,
+  bytes_out: Size?,
   elapsed: Elapsed,
   may_be_done: Bool,
 ) -> Bool {
@@ -38,7 +38,7 @@ pub fn Watchdog.has_stalled(
   spec stays_overdue = old @is_overdue and old @stall.quiet_for >= old @stall.limits.period
   claim before Stall.observe(stall, signs) {
     stall == old @stall
-      and (signs.written, signs.may_be_done) == (written, may_be_done)
+      and (signs.bytes_out, signs.may_be_done) == (bytes_out, may_be_done)
       and signs.elapsed == (if may_have_stopped and not stays_overdue { 0s } else { elapsed })
       and (signs.layers is :changed) == (Changes.examine returned true)
       and (signs.layers is :unchanged) == (Changes.examine returned false)
@@ -57,13 +57,13 @@ pub fn Watchdog.has_stalled(
   // An ending that only waited for `--on-hang` isn't put off by a stop that a debugger left behind.
   if not @stall.has_run_out() { @is_overdue = false }
   is_paused = has_stopped and not @is_overdue
-  layer_news = if written is none { :not_examined } else { @layer_news(survey) }
+  layer_news = if bytes_out is none { :not_examined } else { @layer_news(survey) }
 
   // Reading files holds up the relay, so it gets a turn to find what was printed meanwhile.
   if @stall.has_run_out() { _ = tasks.sleep(10ms) }
   signs = Signs {
     layers: layer_news,
-    written,
+    bytes_out,
     usage: @meter.advance(survey),
     has_printed_progress: Output.take_progress(),
     may_be_done,
