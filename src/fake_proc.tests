@@ -31,6 +31,11 @@ pub fn add_process(pid: Int, parent: Int) {
   set_status(pid, stat_line(parent))
 }
 
+// Below the tracker, 10, are the renderer, its child and an orphan. Process 20 is a stranger.
+pub fn add_family() {
+  for (pid, parent) in [(10, 1), (11, 10), (12, 11), (13, 10), (20, 1)] { add_process(pid, parent) }
+}
+
 pub fn remove_process(pid: Int) { io.remove_tree("/proc/{pid}") }
 
 pub fn set_status(pid: Int, line: Str) { io.save("/proc/{pid}/stat", line) }

@@ -2,28 +2,22 @@
 // /proc leave out a `splice`, and it never reaches a disk, so only the file itself shows it.
 import ./processes { MemoryFile, Survey }
 
-pub type MemoryFiles {
-  latest: Map<(Int, Int), MemoryFile> = Map(),  // from the last survey that examined files
-  written_since: Int = 0,
-}
+pub type MemoryFiles { latest: Map<(Int, Int), MemoryFile> = Map() }
 
 pub fn MemoryFiles.new() -> MemoryFiles { MemoryFiles {} }
 
-// `written` is the bytes since the previous call that the counters show, and that may have gone to
-// these files. Returns those that the files have gained besides, or none if they're too many.
-pub fn MemoryFiles.count(edit self, survey: Survey, written: Size) -> Size? {
-  @written_since += written
-  if not survey.examines_files { return 0 }
+// Returns the bytes that they have gained since the previous call, or none if they're too many. The
+// renderer `may_have_sought` if it has made a `write` meanwhile that could have gone to them.
+pub fn MemoryFiles.count(edit self, survey: Survey, may_have_sought: Bool) -> Size? {
   earlier = replace(edit @latest, survey.memory_files)
-  counted = replace(edit @written_since, 0)
   var total: i128 = 0
   for id, now in @latest {
     // What a file held when it was first seen may be anyone's, and of any age.
     was = earlier.get(id) else continue
-    total += gain(was, now, may_have_sought: counted > 0)
+    total += gain(was, now, may_have_sought)
   }
 
-  Size.of(max(total - counted, 0))
+  Size.of(total)
 }
 
 // Overwriting a file only moves its offset. But so does a read, which leaves the modified time

@@ -3,8 +3,8 @@ import ./countdown { Look }
 import ./layers { Layers }
 import ./memory_files { MemoryFiles }
 import ./narrator
+import ./outflow { Outflow }
 import ./processes { Survey }
-import ./relay { Output }
 import ./renderer { Renderer }
 import ./stopwatch { Stopwatch }
 import ./uploads { Uploads }
@@ -12,8 +12,7 @@ import ./write_events { WriteEvents }
 
 pub type Observer {
   pub readonly survey: Survey = Survey.empty(),  // the latest one that succeeded
-  pub readonly uploads: Uploads = Uploads.new(),
-  memory_files: MemoryFiles = MemoryFiles.new(),
+  pub readonly outflow: Outflow = Outflow.new(),
   pub readonly is_blind: Bool = false,  // whether the latest attempt failed
   // Linux limits a user's inotify instances, so this one isn't opened until the first look.
   events: WriteEvents? = none,
@@ -35,12 +34,10 @@ pub fn Observer.look(
   claim if result.bytes_out is some(bytes) {
     last Renderer.survey returned survey
       and identical(survey, @survey)
-      and survey.written_since(old @survey) is some(written)
-      and last Uploads.count(_, counted) returned some(sent)
+      and last Outflow.count(_, earlier, counted) returned total
+      and identical(earlier, old @survey)
       and identical(counted, survey)
-      and last MemoryFiles.count(_, examined, _) returned some(spliced)
-      and identical(examined, survey)
-      and max(written, sent) + spliced <= bytes <= written + sent + spliced
+      and total == bytes
   }
 
   // A second count would lose the first one's bytes.
@@ -68,9 +65,9 @@ pub fn Observer.survey_again(edit self, running: Renderer, examines_files: Bool)
       and sent <= bytes
   }
 
-  (survey, relayed, sent) = {
+  (survey, bytes_out) = {
     found = running.survey(examines_files)
-    (found, Output.take_relayed(), @uploads.count(found))
+    (found, @outflow.count(@survey, found))
   } catch e {
     if not @is_blind { narrator.note_blindness(e) }
     @is_blind = true
@@ -78,9 +75,6 @@ pub fn Observer.survey_again(edit self, running: Renderer, examines_files: Bool)
   }
 
   @is_blind = false
-  earlier = replace(edit @survey, survey)
-  written = try @survey.written_since(earlier)
-  elsewhere = try Size.of((try @survey.stored_since(earlier)) + relayed)
-  spliced = try @memory_files.count(@survey, max(written - elsewhere, 0))
-  Size.of((try uploads.add_to_writes(try sent, written, elsewhere)) + spliced)
+  @survey = survey
+  bytes_out
 }

@@ -40,9 +40,9 @@ pub type Survey {
   pub readonly is_stopped: Bool = false,  // whether a signal has stopped any of them
   // These include the zombies' and the tracker's, which hold what finished helpers did.
   statuses: Map<Int, Status> = Map(),
-  counters: Map<ProcessId, Counters> = Map(),
+  pub readonly counters: Map<ProcessId, Counters> = Map(),
   // This changes when an orphan ends, if the tracker's counters can't be read.
-  uncounted_orphans: Int = 0,
+  pub readonly uncounted_orphans: Int = 0,
 }
 
 pub fn Survey.empty() -> Survey { Survey {} }
@@ -75,33 +75,6 @@ pub fn Survey.members(self) -> Map<Int, Member> {
     process = ProcessId { pid, start_time: found.start_time }
     (pid, Member { status: found, counters: @counters.get(process) })
   }))
-}
-
-// Returns how many bytes were written between the two surveys, or none if that isn't known. What a
-// process wrote counts a second time when its parent waits for it, which errs on the side of
-// leaving the renderer alone.
-pub fn Survey.written_since(self, earlier: Survey) -> Size? {
-  if @uncounted_orphans != earlier.uncounted_orphans { return none }
-  var total: i128 = 0
-  for process, now in @counters {
-    before = earlier.counters.get(process) else Counters {}
-    total += max(
-      now.written_by_calls - before.written_by_calls,
-      now.written_to_storage - before.written_to_storage,
-    )
-  }
-
-  Size.of(total)
-}
-
-// Returns the part of those bytes that went to a disk.
-pub fn Survey.stored_since(self, earlier: Survey) -> Size? {
-  var total: i128 = 0
-  for process, now in @counters {
-    total += now.written_to_storage - (earlier.counters.get(process)?.written_to_storage else 0)
-  }
-
-  Size.of(total)
 }
 
 // Reads every program's TCP connections, in the networks that these processes are in.

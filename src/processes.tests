@@ -1,12 +1,7 @@
 import system { FakeDisk }
-import ./fake_proc { add_process, open_file, remove_process, set_status, set_written, stat_line }
+import ./fake_proc { add_family, add_process, open_file, remove_process, set_status, stat_line }
 
 with Fs, Disk, FileInfo, FileControl = FakeDisk.new()
-
-// Below the tracker, 10, are the renderer, its child and an orphan. Process 20 is a stranger.
-fn add_family() {
-  for (pid, parent) in [(10, 1), (11, 10), (12, 11), (13, 10), (20, 1)] { add_process(pid, parent) }
-}
 
 fn is_open(name: Str) -> Bool {
   file = io.stat("./{name}") else panic("the test made it")
@@ -30,52 +25,6 @@ test "only the renderer's writable descriptors and mappings make a file open" {
   io.save("/proc/12/maps", "1000-2000 rw-s 00000000 00:2f {inode} /here/mapped\n")
   expect ["written", "read", "mapped", "foreign"].filter(name => is_open(name))
     == ["written", "mapped"]
-}
-
-test "a process that exits doesn't hide what the others wrote" {
-  add_family()
-  set_written(13, 5000)
-  earlier = Survey.of(11)
-  remove_process(13)
-  set_written(11, 30, 10)
-  set_written(12, 0, 400)
-  add_process(14, 11)
-  set_written(14, 2)
-  set_written(20, 9999)
-  expect Survey.of(11).written_since(earlier) == 432
-}
-
-test "what an orphan or a zombie wrote counts, though no survey saw it alive" {
-  add_family()
-  earlier = Survey.of(11)
-  set_written(10, 500)
-  add_process(14, 11)
-  set_written(14, 30)
-  set_status(14, stat_line(11, "Z"))
-  later = Survey.of(11)
-  expect later.written_since(earlier) == 530
-  expect Survey.of(11).written_since(later) == 0
-}
-
-test "where only root may read those counters, the writes are unknown just when an orphan ends" {
-  add_family()
-  add_process(14, 11)
-  set_status(14, stat_line(11, "Z"))
-  Fs.denied = ["/proc/10/io", "/proc/14/io"]
-  earlier = Survey.of(11)
-  expect Survey.of(11).written_since(earlier) == 0
-  set_status(10, stat_line(1, child_faults: 200))
-  later = Survey.of(11)
-  expect later.written_since(earlier) is none
-  expect Survey.of(11).written_since(later) == 0
-}
-
-test "a /proc that hides strangers and the tracker can still be surveyed" {
-  add_family()
-  Fs.denied = ["/proc/10/stat", "/proc/10/io", "/proc/20/stat"]
-  earlier = Survey.of(11)
-  set_written(13, 7)
-  expect Survey.of(11).written_since(earlier) == 7
 }
 
 test "a process that can't be inspected fails the survey" {

@@ -192,7 +192,7 @@ fn watch(running: Renderer, plan: Plan, files: Layers, edit on_hang: OnHang) -> 
     match action {
       :wait => {
         log.note_unready_layer(files, monitor.countdown.layers)
-        log.note_estimates(monitor.observer.uploads.ss_problem)
+        log.note_estimates(monitor.observer.outflow.uploads.ss_problem)
       }
       :restart_grace(bytes_out) => if not monitor.observer.is_blind { log.note_activity(bytes_out) }
       :check_layers => {

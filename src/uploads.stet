@@ -82,15 +82,3 @@ fn Connection.advance(edit self, queued: Size, delivered: Size?) -> Size {
   // A queue that shrank is moving, and may have been emptied and refilled meanwhile.
   if queued < was_queued { was_queued } else { queued - was_queued }
 }
-
-// Adds one look's two counts, but no byte twice. `written` has what went to a socket by `write`,
-// though not by `send`, and Linux doesn't say which was used. So what was sent may already be in
-// any of it but `elsewhere`, the part that's known to have gone to a disk or to the output.
-pub fn add_to_writes(sent: Size, written: Size, elsewhere: Size) -> Size? {
-  claim if result is some(total) { max(sent, written) <= total <= sent + written }
-  claim if result is some(total) and elsewhere >= written { total == sent + written }
-  claim if result is some(total) and elsewhere == 0 { total == max(sent, written) }
-  claim if result is none { sent + written > Size.largest() }
-
-  Size.of(max(written, min(elsewhere, written) + sent))
-}
