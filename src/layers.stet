@@ -3,7 +3,7 @@ import file_details
 import io
 import system { FileTime }
 import unix
-import ./processes { OpenFiles }
+import ./open_files { OpenFiles }
 import ./write_events { WriteEvents }
 
 // Several layers may be in one file.

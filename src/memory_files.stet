@@ -1,6 +1,7 @@
 // Counts what goes into the files in memory that the renderer holds open. A process's counters in
 // /proc leave out a `splice`, and it never reaches a disk, so only the file itself shows it.
-import ./processes { MemoryFile, Survey }
+import ./open_files { MemoryFile }
+import ./survey { Survey }
 
 pub type MemoryFiles { latest: Map<(Int, Int), MemoryFile> = Map() }
 
@@ -9,7 +10,7 @@ pub fn MemoryFiles.new() -> MemoryFiles { MemoryFiles {} }
 // Returns the bytes that they have gained since the previous call, or none if they're too many. The
 // renderer `may_have_sought` if it has made a `write` meanwhile that could have gone to them.
 pub fn MemoryFiles.count(edit self, survey: Survey, may_have_sought: Bool) -> Size? {
-  earlier = replace(edit @latest, survey.memory_files)
+  earlier = replace(edit @latest, survey.open_files.in_memory)
   var total: i128 = 0
   for id, now in @latest {
     // What a file held when it was first seen may be anyone's, and of any age.

@@ -2,8 +2,9 @@
 //
 // When a process is waited for, Linux adds its totals to those of the one that waits. The meter
 // leaves out the part of them that it has already counted.
-import ./proc_files { Counters }
-import ./processes { Member, Survey }
+import ./proc_files { Counters, Status }
+import ./processes { ProcessId, Processes }
+import ./survey { Survey }
 
 pub data Usage { cpu: Duration, bytes_read: Size }
 
@@ -13,7 +14,7 @@ const tick = 10ms
 // `known` has the latest totals of each process, by its id.
 pub type Meter { known: Map<Int, Reading> = Map() }
 
-data Reading { parent: Int, start_time: Int, own_ticks: Size = 0, totals: Totals = Totals {} }
+data Reading { process: ProcessId, parent: Int, own_ticks: Size = 0, totals: Totals = Totals {} }
 
 // The counts that grow when a process waits for another.
 data Totals { child_ticks: Size = 0, read_by_calls: Size = 0, read_from_storage: Size = 0 }
@@ -23,18 +24,17 @@ pub fn Meter.new() -> Meter { Meter {} }
 // Returns what was used since the previous call, or none if that's too much to count.
 pub fn Meter.advance(edit self, survey: Survey) -> Usage? {
   earlier = replace(edit @known, Map())
-  members = survey.members()
-  inherited = inheritances(earlier, members)
+  inherited = inheritances(earlier, survey.members)
   var ticks: i128 = 0, bytes: i128 = 0
-  for pid, member in members {
-    before = if earlier.get(pid) is some(reading) and reading.is_of(member) {
+  for process, status in survey.members {
+    before = if earlier.get(process.pid) is some(reading) and reading.process == process {
       reading
     } else {
-      Reading { parent: member.status.parent, start_time: member.status.start_time }
+      Reading { process, parent: status.parent }
     }
 
-    now = before.updated(member)
-    counted = inherited.get(pid) else Totals {}
+    now = before.updated(status, survey.counters.get(process))
+    counted = inherited.get(process.pid) else Totals {}
     ticks += max(now.own_ticks - before.own_ticks, 0)
     ticks += growth(before.totals.child_ticks, now.totals.child_ticks, counted.child_ticks)
     bytes += max(
@@ -44,27 +44,25 @@ pub fn Meter.advance(edit self, survey: Survey) -> Usage? {
       ),
     )
 
-    @known[pid] = now
+    @known[process.pid] = now
   }
 
   Usage { cpu: tick * (try Size.of(ticks)), bytes_read: try Size.of(bytes) }
 }
 
-fn Reading.is_of(self, member: Member) -> Bool { @start_time == member.status.start_time }
-
 // A process whose counters can no longer be read keeps the ones that it had.
-fn Reading.updated(self, member: Member) -> Reading {
-  counters = member.counters else Counters {
+fn Reading.updated(self, status: Status, latest: Counters?) -> Reading {
+  counters = latest else Counters {
     read_by_calls: @totals.read_by_calls,
     read_from_storage: @totals.read_from_storage,
   }
 
   Reading {
-    parent: member.status.parent,
-    start_time: member.status.start_time,
-    own_ticks: member.status.own_ticks,
+    process: @process,
+    parent: status.parent,
+    own_ticks: status.own_ticks,
     totals: Totals {
-      child_ticks: member.status.child_ticks,
+      child_ticks: status.child_ticks,
       read_by_calls: counters.read_by_calls,
       read_from_storage: counters.read_from_storage,
     },
@@ -83,9 +81,9 @@ fn growth(before: Size, now: Size, counted: Size) -> Size {
 }
 
 // Adds up the totals of the processes that have gone, under the nearest ancestor that's left.
-fn inheritances(earlier: Map<Int, Reading>, members: Map<Int, Member>) -> Map<Int, Totals> {
+fn inheritances(earlier: Map<Int, Reading>, members: Processes) -> Map<Int, Totals> {
   var gone = earlier, by_heir = Map<Int, Totals>()
-  gone.retain((pid, reading) => not (members.get(pid) is some(member) and reading.is_of(member)))
+  gone.retain((_, reading) => not members.has(reading.process))
   for _, reading in gone {
     var heir = reading.parent
     while gone.get(heir) is some(ancestor) { heir = ancestor.parent }

@@ -4,9 +4,9 @@ import ./layers { Layers }
 import ./memory_files { MemoryFiles }
 import ./narrator
 import ./outflow { Outflow }
-import ./processes { Survey }
 import ./renderer { Renderer }
 import ./stopwatch { Stopwatch }
+import ./survey { Survey }
 import ./uploads { Uploads }
 import ./write_events { WriteEvents }
 

@@ -10,8 +10,8 @@
 // may be the overlap, so the last two sources only add what they show beyond that.
 import ./memory_files { MemoryFiles }
 import ./proc_files { Counters }
-import ./processes { Survey }
 import ./relay { Output }
+import ./survey { Survey }
 import ./uploads { Uploads }
 
 pub type Outflow {

@@ -1,5 +1,20 @@
-// Parses the files in Linux's /proc, as proc(5) describes them. Each parser returns none for text
+// Reads the files in Linux's /proc, as proc(5) describes them. Each parser returns none for text
 // that it doesn't understand.
+import file_details
+import io
+
+pub fn numbers_in(folder: Path) -> List<Int> {
+  io.list_names(folder).filter_map(name => name.to_int())
+}
+
+pub fn parsed<T: Owned>(path: Path, parse: fn([u8]) -> T?) -> T {
+  parse(io.read(path)) else fail io.error(path, :invalid)
+}
+
+pub fn namespace_of(thread: Int, kind: Str) -> Int? {
+  link: Path = "/proc/{thread}/ns/{kind}"
+  file_details.metadata(link.any_links(), true)?.inode
+}
 
 // The parts of /proc/PID/stat that matter here.
 pub data Status {

@@ -3,8 +3,9 @@ import exec
 import net { Conn }
 import tasks
 import unix
-import ./processes { ProcessId, Survey }
+import ./processes { ProcessId }
 import ./report { say }
+import ./survey { Survey }
 import ./teardown
 import ./verdict { Ending }
 

@@ -206,7 +206,7 @@ fn watch(running: Renderer, plan: Plan, files: Layers, edit on_hang: OnHang) -> 
         monitor.record_check(all_passed)
       }
       :end(cause) => {
-        known = monitor.observer.survey.processes()
+        known = monitor.observer.survey.living()
         if on_hang.run_once(running, files, known, cause, has_message) { continue }
         on_hang.record_kill(cause)
         return running.kill(known, plan.kill_timeout, cause)
@@ -287,7 +287,7 @@ spec fn is_look_fresh() -> Bool {
 }
 
 spec fn is_latest_survey(known: [ProcessId]) -> Bool {
-  last Renderer.survey returned survey and known == survey.processes()
+  last Renderer.survey returned survey and known == survey.living()
 }
 
 // The countdown asked for this round of checks, whose time has been discarded.

@@ -5,7 +5,7 @@
 // its process group or hangs up its terminal, so each has to be killed before any such death.
 import tasks
 import ./proc_files { Status }
-import ./processes { Family, ProcessId }
+import ./processes { ProcessId, Processes }
 
 // How long to wait for them all to stop. One that wrapup may not signal never does.
 const time_to_freeze = 1s
@@ -16,6 +16,27 @@ pub fn stop_and_kill(tracker: Int?, known: [ProcessId]) {
   for process in known { stop(process) }
   root = tracker else return
   for group in kill_order(freeze(root, known)) { _ = ProcessControl.signal_group(group, :kill) }
+}
+
+data Family {
+  members: Processes = Map(),    // those that are alive, parents first
+  own_groups: Set<Int> = Set(),  // their process groups, except any that a stranger is in
+}
+
+// Unlike a survey, this needs no right to inspect them.
+fn Family.of(tracker: Int) -> Family {
+  everyone = processes.all_visible()
+  var members = processes.descendants(tracker, everyone), shared = Set<Int>()
+  for process, status in everyone {
+    if not members.has(process) { shared.add(status.group) }
+  }
+
+  members.retain((_, status) => not status.is_dead)
+  groups = members.map((_, status) => status.group)
+
+  // Group 1 is init's, and /proc gives 0 for one that's outside its namespace.
+  own_groups = Set.of(groups.filter(group => group > 1 and not shared.has(group)))
+  Family { members, own_groups }
 }
 
 // Stops the processes that are newer than `known`, and returns them all.

@@ -1,11 +1,12 @@
 // Counts what the renderer's processes send over TCP, which the counters in /proc mostly leave out.
-import ./proc_files { TcpEntry }
-import ./processes { Survey }
-import ./ss
+import io
+import ./proc_files { TcpEntry, parsed }
+import ./ss { Unavailable }
+import ./survey { Survey }
 
 pub type Uploads {
-  connections: Map<Int, Connection> = Map(),        // by the inode that each socket has, or had
-  pub readonly ss_problem: ss.Unavailable? = none,  // the first, if there has been one
+  connections: Map<Int, Connection> = Map(),     // by the inode that each socket has, or had
+  pub readonly ss_problem: Unavailable? = none,  // the first, if there has been one
 }
 
 // The latest that's known of a connection's send queue, and of all that the other end has taken.
@@ -19,9 +20,29 @@ pub fn Uploads.new() -> Uploads { Uploads {} }
 
 // Returns the bytes sent since the previous call, or none if they're too many to count.
 pub fn Uploads.count(edit self, survey: Survey) -> Size? {
-  if survey.sockets.is_empty() and @connections.is_empty() { return 0 }
-  entries = survey.read_tcp_tables()
-  Size.of(@count_open(entries, survey.sockets) + @count_closed(entries, survey.sockets))
+  held = survey.open_files.sockets
+  if held.is_empty() and @connections.is_empty() { return 0 }
+  entries = read_tcp_tables(survey)
+  Size.of(@count_open(entries, held) + @count_closed(entries, held))
+}
+
+// Reads every program's TCP connections, in the networks that the renderer's processes are in.
+fn read_tcp_tables(survey: Survey) -> List<TcpEntry> {
+  var entries = List<TcpEntry>()
+  for _, thread in survey.networks {
+    for name in ["tcp", "tcp6"] {
+      path: Path = "/proc/{thread}/net/{name}"
+
+      // It's missing if the machine has no IPv6, or the thread has just exited.
+      found = parsed(path, proc_files.parse_tcp_table) catch io.Error { reason: :missing, .. } {
+        continue
+      }
+
+      entries.append(found)
+    }
+  }
+
+  entries
 }
 
 fn Uploads.count_open(edit self, entries: [TcpEntry], held: Set<Int>) -> i128 {

@@ -3,10 +3,10 @@ import tasks
 import ./countdown { Elapsed }
 import ./layers { Changes, Layers }
 import ./meter { Meter }
-import ./processes { Survey }
 import ./relay { Output }
 import ./renderer
 import ./stall { LayerNews, Limits, Signs, Stall }
+import ./survey { Survey }
 
 pub type Watchdog {
   pub readonly stall: Stall,
@@ -71,7 +71,7 @@ pub fn Watchdog.has_stalled(
   }
 
   // A renderer that has just ended by itself is judged by how it ended.
-  if not @stall.observe(signs) or renderer.are_gone(survey.processes()) { return false }
+  if not @stall.observe(signs) or renderer.are_gone(survey.living()) { return false }
   @is_overdue = true
   true
 }
