@@ -1,4 +1,17 @@
 // The image layers that the renderer is expected to write, and the state of their files.
+//
+// Three questions are asked about a file, and each starts from a `Sighting` of it:
+// - `Layers.look`: is it ready and undisturbed, for the grace period and the checks?
+// - `Changes.examine`: has it shown a sign of life, for `--stall`?
+// - `Layers.have_changed_since`: has the renderer gone back to work on it, after `--on-hang`?
+//
+// They all count a new stamp as a change, and a file that comes or goes. They differ on the rest:
+//
+//                             look        examine           have_changed_since
+//   only inotify saw a write  a change    a change          no change
+//   it's been opened          not ready   no change         no change
+//   it's been closed          a change    a change          no change
+//   it can't be examined      not ready   as if missing     no change
 import file_details
 import io
 import system { FileTime }
@@ -11,6 +24,9 @@ pub data Layer { name: Text, path: Path }
 
 // Tells one version of a file from the next.
 pub data Stamp { device: Int, inode: Int, size: Int, modified: FileTime, changed: FileTime }
+
+// What was at a layer's path at one moment.
+pub type Sighting = found(stamp: Stamp, is_regular: Bool) | missing | unreadable(system.FsError)
 
 // Two ready states differ if any write was seen between them.
 pub type State = ready(stamp: Stamp, writes_seen: Int) | not_ready(Problem)
@@ -49,31 +65,15 @@ pub fn Layers.new(layers: [Layer]) -> Layers {
 
   Layers {
     expected: layers.map(layer => {
-      Expected { layer, earlier: file_details.metadata(layer.path, true).map(file => stamp(file)) }
+      Expected {
+        layer,
+        earlier: file_details.metadata(layer.path, true).map(file => Stamp.of(file)),
+      }
     }),
   }
 }
 
 pub fn Layers.list(self) -> List<Layer> { @expected.map(expected => expected.layer) }
-
-// What was at a layer's path at one moment, whether or not it was ready.
-pub type Version = absent | present(Stamp) | unknown
-
-pub fn Layers.versions(self) -> List<Version> {
-  @expected.map(expected => {
-    found = file_details.metadata(expected.layer.path, true) catch _ { return :unknown }
-    if found is some(file) { :present(stamp(file)) } else { :absent }
-  })
-}
-
-// A file that couldn't be examined isn't known to have changed.
-pub fn Layers.have_changed_since(self, earlier: [Version]) -> Bool {
-  for at, now in @versions() {
-    if now != earlier[at] and now is not :unknown and earlier[at] is not :unknown { return true }
-  }
-
-  false
-}
 
 // Returns each layer's state, in the order of `list`. Only compare looks that share their `events`.
 pub fn Layers.look(
@@ -101,17 +101,18 @@ pub fn Layers.look(
 }
 
 fn Expected.state(self, events: WriteEvents, open_files: OpenFiles) -> State {
+  claim file_details.metadata.calls.size == 1
+  claim before file_details.metadata(path, follows) { identical(path, @layer.path) and follows }
+
   // A layer is ready exactly when its file is new, has something in it, and isn't seen to be open.
   claim if succeeds {
-    last file_details.metadata(path, true) returned found
-      and identical(path, @layer.path)
-      and (result is :ready(_, _))
-        == (found is some(file)
-          and file.kind is :file
-          and file.size != 0
-          and not is_left_over(file, @earlier)
-          and not open_files.has(file.device, file.inode)
-          and not io.is_open_for_writing returned some(true))
+    (result is :ready(_, _))
+      == (last file_details.metadata returned some(file)
+        and file.kind is :file
+        and file.size != 0
+        and not is_left_over(file, @earlier)
+        and not open_files.has(file.device, file.inode)
+        and not io.is_open_for_writing returned some(true))
   }
 
   // All that's known about the file's version goes into its state.
@@ -127,29 +128,29 @@ fn Expected.state(self, events: WriteEvents, open_files: OpenFiles) -> State {
       and count == writes_seen
   }
 
-  file = file_details.metadata(@layer.path, true) else return :not_ready(:missing)
-  if file.kind is not :file { return :not_ready(:not_a_file) }
-  now = stamp(file)
-  if @earlier is some(earlier) and not is_rewritten(earlier, now) { return :not_ready(:left_over) }
-  if file.size == 0 { return :not_ready(:empty) }
-  if open_files.has(file.device, file.inode) { return :not_ready(:open) }
+  now = match sight(@layer.path) {
+    :found(stamp, true) => stamp
+    :found(_, false) => return :not_ready(:not_a_file)
+    :missing => return :not_ready(:missing)
+    :unreadable(reason) => return :not_ready(:unreadable(reason))
+  }
 
-  // This also sees writers that the renderer didn't start, but only on a local disk.
-  if io.is_open_for_writing(behind_link(@layer.path)) == true { return :not_ready(:open) }
+  if @earlier is some(earlier) and not is_rewritten(earlier, now) { return :not_ready(:left_over) }
+  if now.size == 0 { return :not_ready(:empty) }
+  if is_open(@layer.path, now, open_files, is_regular: true) { return :not_ready(:open) }
   :ready(now, events.count(@layer.path))
 }
 
 // Follows the layers' files from one examination to the next, whether or not they're ready.
-pub type Changes { events: WriteEvents, latest: List<Sighting> }
+pub type Changes { events: WriteEvents, latest: List<Followed> }
 
-// A file that's missing or can't be examined has no stamp.
-data Sighting { path: Path, stamp: Stamp?, writes_seen: Int = 0, is_open: Bool = false }
+data Followed { path: Path, stamp: Stamp?, writes_seen: Int = 0, is_open: Bool = false }
 
 // Starts from what was there before the render, and examines nothing.
 pub fn Changes.new(files: Layers) -> Changes {
   Changes {
     events: WriteEvents.new(),
-    latest: files.expected.map(file => Sighting { path: file.layer.path, stamp: file.earlier }),
+    latest: files.expected.map(file => Followed { path: file.layer.path, stamp: file.earlier }),
   }
 }
 
@@ -158,24 +159,46 @@ pub fn Changes.examine(edit self, open_files: OpenFiles) -> Bool {
   @events.catch_up()
   var has_changed = false
   for edit was in @latest {
-    now = sight(was.path, @events, open_files)
-    if now.shows_work_since(was) { has_changed = true }
+    var now = Followed { path: was.path, stamp: none }
+    if sight(was.path) is :found(stamp, is_regular) {
+      now.stamp = stamp
+      now.is_open = is_open(was.path, stamp, open_files, is_regular) catch _ { false }
+      now.writes_seen = @events.count(was.path)
+    }
+
+    was_closed = was.is_open and not now.is_open
+    if now.stamp != was.stamp or now.writes_seen != was.writes_seen or was_closed {
+      has_changed = true
+    }
+
     was = now
   }
 
   has_changed
 }
 
-fn Sighting.shows_work_since(self, was: Sighting) -> Bool {
-  @stamp != was.stamp or @writes_seen != was.writes_seen or (was.is_open and not @is_open)
+pub fn Layers.sightings(self) -> List<Sighting> {
+  @expected.map(expected => sight(expected.layer.path))
 }
 
-fn sight(path: Path, events: WriteEvents, open_files: OpenFiles) -> Sighting {
-  found = file_details.metadata(path, true) catch _ { none }
-  file = found else return Sighting { path, stamp: none }
-  is_open = open_files.has(file.device, file.inode)
-    or (file.kind is :file and (io.is_open_for_writing(behind_link(path)) catch _ { none }) == true)
-  Sighting { path, stamp: stamp(file), writes_seen: events.count(path), is_open }
+pub fn Layers.have_changed_since(self, earlier: [Sighting]) -> Bool {
+  for at, now in @sightings() {
+    was = earlier[at]
+    if now != was and now is not :unreadable(_) and was is not :unreadable(_) { return true }
+  }
+
+  false
+}
+
+fn sight(path: Path) -> Sighting {
+  found = file_details.metadata(path, true) catch e { return :unreadable(e.reason) }
+  if found is some(file) { :found(Stamp.of(file), file.kind is :file) } else { :missing }
+}
+
+// The second test also sees writers that the renderer didn't start, but only on a local disk.
+fn is_open(path: Path, stamp: Stamp, open_files: OpenFiles, is_regular: Bool) -> Bool {
+  open_files.has(stamp.device, stamp.inode)
+    or (is_regular and io.is_open_for_writing(behind_link(path)) == true)
 }
 
 // Returns the path of the file itself, for a call that doesn't follow links.
@@ -183,7 +206,7 @@ fn behind_link(path: Path) -> Path {
   if io.stat_no_follow(path)?.kind == :link { system.any_path(io.real_path(path)) } else { path }
 }
 
-fn stamp(file: unix.Metadata) -> Stamp {
+fn Stamp.of(file: unix.Metadata) -> Stamp {
   Stamp {
     device: file.device,
     inode: file.inode,

@@ -104,3 +104,36 @@ test "closing a file is a change, and opening it or keeping it open isn't" {
 
   expect changes.examine(OpenFiles.empty())
 }
+
+table Event     | changes_state: Bool | is_sign_of_life: Bool | is_new_work: Bool {
+  nothing       | false               | false                 | false
+  new_mode      | true                | true                  | true
+  removal       | true                | true                  | true
+  inotify_write | true                | true                  | false
+  opening       | true                | false                 | false
+  closing       | true                | true                  | false
+  denial        | true                | true                  | false
+}
+
+test "the three questions about a layer's file each have their own answer to an event" {
+  event = each(Event.all)
+  files = second_attempt()
+  io.save(frame, "new pixels")
+  var writers = List<io.File>(), events = WriteEvents.new(), changes = Changes.new(files)
+  if event is :closing { writers.push(io.open_to_write(frame)) }
+  _ = changes.examine(OpenFiles.empty())
+  (states, sightings) = (files.look(edit events), files.sightings())
+  match event {
+    :nothing => {}
+    :new_mode => file_details.chmod(frame, 0o600)
+    :removal => io.remove(frame)
+    :inotify_write => Watch.after(0s, :written, frame)
+    :opening => writers.push(io.open_to_write(frame))
+    :closing => writers.clear()
+    :denial => Fs.denied = [frame]
+  }
+
+  expect (files.look(edit events) != states) == event.changes_state
+  expect changes.examine(OpenFiles.empty()) == event.is_sign_of_life
+  expect files.have_changed_since(sightings) == event.is_new_work
+}

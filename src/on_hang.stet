@@ -2,7 +2,7 @@
 import exec
 import net { Conn }
 import tasks
-import ./layers { Layers, Version }
+import ./layers { Layers, Sighting }
 import ./processes { ProcessId }
 import ./relay { Output }
 import ./renderer { Cause, NotStarted, Renderer }
@@ -26,7 +26,7 @@ pub type OnHang {
 }
 
 // Why the command was started, and how far the render had got.
-pub data Run { cause: Cause, versions: List<Version>, had_message: Bool }
+pub data Run { cause: Cause, sightings: List<Sighting>, had_message: Bool }
 
 pub fn OnHang.new(hook: read Hook?) -> OnHang { OnHang { hook } }
 
@@ -51,10 +51,11 @@ pub fn OnHang.run_once(
   claim identical(@hook, old @hook)
 
   // Just a command that started is recorded, with the layers as they were before it.
-  claim before Hook.run(_, _) { Layers.versions.calls.size == 1 }
+  claim before Hook.run(_, _) { Layers.sightings.calls.size == 1 }
   claim if not Hook.run returned _ { @latest == old @latest }
   claim (not Hook.run returned _)
-    or (last Layers.versions returned versions and @latest == Run { cause, versions, had_message })
+    or (last Layers.sightings returned sightings
+      and @latest == Run { cause, sightings, had_message })
 
   // It isn't run for a renderer that has exited or crashed.
   claim before Hook.run(_, pids) {
@@ -66,7 +67,7 @@ pub fn OnHang.run_once(
 
   hook = @hook else return false
   if @has_run_for.has(cause) { return false }
-  run = Run { cause, versions: files.versions(), had_message }
+  run = Run { cause, sightings: files.sightings(), had_message }
 
   // A look can be slow, and a request to stop only arrives at a wait.
   if tasks.sleep(1ms) is not :woke { return false }
@@ -95,7 +96,7 @@ pub fn OnHang.has_settled(self, cause: Cause, files: Layers) -> Bool {
   run = @latest else return false
   run.cause == cause
     and Output.has_message() == run.had_message
-    and not files.have_changed_since(run.versions)
+    and not files.have_changed_since(run.sightings)
 }
 
 // Nothing shows whether the command ended a renderer, so one that ends after it has started is
@@ -115,7 +116,7 @@ pub fn OnHang.judge(self, ending: Ending, files: Layers) -> Ending {
     @latest is some(run)
       and last Output.has_message returned has_message
       and has_message == run.had_message
-      and last Layers.have_changed_since(examined, run.versions) returned false
+      and last Layers.have_changed_since(examined, run.sightings) returned false
       and identical(examined, files)
   }
 
@@ -127,7 +128,7 @@ pub fn OnHang.judge(self, ending: Ending, files: Layers) -> Ending {
 
 spec fn went_back_to_work(run: Run) -> Bool {
   (last Output.has_message returned now and now != run.had_message)
-    or (last Layers.have_changed_since(_, earlier) returned true and earlier == run.versions)
+    or (last Layers.have_changed_since(_, earlier) returned true and earlier == run.sightings)
 }
 
 // Returns what went wrong, if anything did once it had started.
