@@ -330,6 +330,6 @@ the final image: only your `--done` text and `--check` can tell it from an early
   hung renderer's helpers keep their grace period if it ends the first process.
 - Relaying output, the log, the report's wording and field names, and signals.
 
-src/main.tests runs the program in simulated time, and test/ runs it on real processes, which needs
+src/scenes/ runs the program in simulated time, and test/ runs it on real processes, which needs
 python3, script, ss and strace. Two rules are checked at run time: a report has one finding for each
 layer, and the grace and stall periods have the same allowance of bytes.
