@@ -42,4 +42,4 @@ wrapup --grace 2s --write-allowance 65536 \
   ulimit -c 0; $done
   ($wait_for_licence; mkdir upload; cd upload; exec python3 '$network' upload) & wait"
 expect_outcome 0 hung_after_success
-[ -e upload/survived ] || die "it was ended early"
+expect_survived upload

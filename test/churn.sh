@@ -7,5 +7,5 @@ for what in connection descriptors thread process; do
   begin "a hang that retries: $what"
   wrapup --grace 5s python3 "$scripts/churn.py" $what
   expect_outcome 0 hung_after_success
-  ! grep -q "can't be inspected" err || die "it was taken for one that can't be inspected"
+  expect_no_text err "can't be inspected"
 done

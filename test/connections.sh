@@ -11,13 +11,11 @@ done
 
 begin "an upload that fits in the allowance"
 wrapup --grace 1s --write-allowance 1000000000 python3 "$network" upload
-expect_outcome 0 hung_after_success
-[ ! -e survived ] || die "it wasn't ended in time"
+expect_ended_during_work
 
 begin "keep-alives that would exceed the allowance if they counted as both written and sent"
 play chat_by_write
-expect_outcome 0 hung_after_success
-[ ! -e survived ] || die "it wasn't ended in time"
+expect_ended_during_work
 
 begin "a download, from another program that sends all the time"
 python3 -c '

@@ -18,22 +18,16 @@ expect_outcome 0 hung_after_success
 expect_output DONE dumped
 
 # Starts wrapup in the background, on a renderer that hangs, and waits for the command to begin.
-start() {
-  "$PROGRAM" --layer beauty=a --done DONE --check "$check" --grace 1s "$@" sh -c "
-    trap 'echo > terminated; exit' TERM; sleep 50 & echo \$! \$\$ >> pids; $done; wait" > out &
-  started=$!
+start_traced() {
+  start_wrapup --grace 1s "$@" sh -c "
+    trap 'echo > terminated; exit' TERM; sleep 50 & echo \$! \$\$ >> pids; $done; wait" > out
   wait_for began
 }
 
-finish() {
-  code=0
-  wait $started || code=$?
-}
-
 begin "a request to stop"
-start --on-hang 'trap "" TERM; sleep 50 & echo $! $$ >> pids; echo > began; wait' 2> err
-kill $started
-finish
+start_traced --on-hang 'trap "" TERM; sleep 50 & echo $! $$ >> pids; echo > began; wait' 2> err
+kill $wrapup_pid
+wait_for_wrapup
 expect_outcome 143 incomplete
 [ -e terminated ] || die "the renderer didn't get it"
 expect_gone
@@ -51,16 +45,16 @@ make_late_log() {
 
 begin "a full log doesn't put off the time limit or the kill"
 make_late_log
-start --check-timeout 2s --on-hang 'echo > began; yes' 2> log
-finish
+start_traced --check-timeout 2s --on-hang 'echo > began; yes' 2> log
+wait_for_wrapup
 wait
 expect_outcome 0 hung_after_success
 expect_text err 'the --on-hang command timed out'
 
 begin "nor does it lose what the command printed"
 make_late_log
-start --on-hang 'seq 18000; echo > began' 2> log
-finish
+start_traced --on-hang 'seq 18000; echo > began' 2> log
+wait_for_wrapup
 wait
 expect_outcome 0 hung_after_success
 [ "$(sed 's/wrapup: .*//' err | tr -d '\n')" = "$(seq -s '' 18000)" ] || die "output was lost"
@@ -68,8 +62,8 @@ expect_outcome 0 hung_after_success
 begin "a gigabyte of output"
 mkfifo log
 tr -cd '\0' < log | wc -c > err &
-start --on-hang 'echo > began; head -c 1000000000 /dev/zero' 2> log
-finish
+start_traced --on-hang 'echo > began; head -c 1000000000 /dev/zero' 2> log
+wait_for_wrapup
 wait
-[ "$code" = 0 ] || die "it exited with $code"
+expect_code 0
 expect_text err 1000000000

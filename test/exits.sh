@@ -50,12 +50,10 @@ expect_outcome 1 incomplete
 expect_text err 'layer depth: its file is open for writing'
 
 begin "a check that changes the file that it passes"
-(
-  check='echo END >> "$1"'
-  wrapup sh -c 'echo END > a; echo END > b'
-  expect_outcome 1 incomplete
-  expect_text err 'layer depth: its file changed during the checks'
-)
+check='echo END >> "$1"'
+wrapup sh -c 'echo END > a; echo END > b'
+expect_outcome 1 incomplete
+expect_text err 'layer depth: its file changed during the checks'
 
 begin "a crash"
 wrapup sh -c 'echo END > a; echo END > b; kill -KILL $$'

@@ -8,16 +8,18 @@ if ! strace -o /dev/null true 2> /dev/null; then
   exit 0
 fi
 
+layers='--layer beauty=open.exr --layer depth=missing.exr'
+
 # Each examination follows the descriptor of the open layer once, and asks for the missing one once.
 # The render lasts for one stall period, and the missing one is also examined before it and twice
 # after.
 for allowance in 250ms 1m; do
   begin "a busy renderer with an open layer and a missing one, and an allowance of $allowance"
-  strace -f -b execve -o calls "$PROGRAM" --layer beauty=open.exr --layer depth=missing.exr \
-    --done DONE --check "$check" --stall 5s --cpu-allowance $allowance \
-    timeout 5 sh -c 'exec 7> open.exr; while :; do :; done' 2> err || true
+  launcher='strace -f -b execve -o calls'
+  wrapup --stall 5s --cpu-allowance $allowance \
+    timeout 5 sh -c 'exec 7> open.exr; while :; do :; done'
   expect_text err 'exited with code 124'
-  ! grep -q "can't be inspected" err || die "it wasn't watched"
+  expect_no_text err "can't be inspected"
   [ "$(grep -c 'readlinkat(.*/fd/7"' calls)" -le 10 ] || die "the open layer was examined too often"
   [ "$(grep -c '"missing.exr"' calls)" -le 13 ] || die "the missing layer was examined too often"
 done

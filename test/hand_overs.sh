@@ -15,8 +15,7 @@ counts() {
 
 does_not_count() {
   hand_over "$1" "$2" 15
-  expect_outcome 0 hung_after_success
-  [ ! -e survived ] || die "it wasn't ended in time"
+  expect_ended_during_work
 }
 
 # Starts one way in each of these places. The cases run side by side, and mostly sleep.
@@ -30,7 +29,7 @@ try() {
   done
 }
 
-finish() {
+wait_for_cases() {
   failed=0
   for pid in $started; do wait $pid || failed=1; done
   started=
@@ -38,12 +37,12 @@ finish() {
 }
 
 try counts write tmpfs memfd sparse allocated log unix_socket
-finish
+wait_for_cases
 
 try counts splice tmpfs memfd sparse allocated
 try counts splice_and_print tmpfs allocated
 try counts splice_at tmpfs memfd sparse
-finish
+wait_for_cases
 
 try does_not_count idle allocated unix_socket
 try does_not_count read allocated
@@ -52,10 +51,10 @@ try does_not_count resize tmpfs
 try does_not_count seek_and_mark allocated
 try does_not_count trickle tmpfs
 try does_not_count fallocate log
-finish
+wait_for_cases
 
 begin "a splice before the message, with --stall"
 wrapup --stall 2s --cpu-allowance 1m --write-allowance 65536 \
   sh -c 'python3 "$0" splice tmpfs 5 > /dev/null' "$scripts/hand_over.py"
 expect_stalled
-[ -e survived ] || die "it was ended early"
+expect_survived

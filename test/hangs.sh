@@ -39,7 +39,7 @@ expect_text err 'still writing'
 begin "a hang that keeps logging, reading its layers and starting processes"
 wrapup --grace 1s sh -c "$done; exec 3< a; while :; do echo waiting for a licence; sleep 0.01; done"
 expect_outcome 0 hung_after_success
-! grep -q "can't be inspected" err || die "a short-lived process got in the way"
+expect_no_text err "can't be inspected"
 
 begin "a hang with a thousand processes and a hundred layers"
 wrapup --grace 1s $(seq -f '--layer=aov=%g' 100) sh -c "

@@ -51,7 +51,7 @@ expect_gone
 begin "a command that leaves a helper behind"
 wrapup --grace 1s --on-hang 'setsid sleep 30 & echo $! > pids' sh -c "$hang"
 expect_outcome 0 hung_after_success
-! grep -q 'on-hang command' err || die "it didn't fail"
+expect_no_text err 'on-hang command'
 expect_gone
 
 begin "a command that times out with a stalled renderer stopped"
@@ -70,7 +70,8 @@ expect_outcome 1 incomplete
 
 begin "a blank command"
 wrapup --on-hang ' ' echo started
-[ "$code" = 2 ] && [ ! -s out ] || die "it wasn't refused"
+expect_code 2
+[ ! -s out ] || die "it wasn't refused"
 expect_text err blank
 
 begin "a thousand orphans and a hundred layers"

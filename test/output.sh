@@ -3,29 +3,22 @@
 set -eu
 . "$(dirname "$0")/helpers.sh"
 
-# Like wrapup, but leaves the streams alone, and saves the exit code in the file code.
-piped() {
-  code=0
-  timeout 60 "$PROGRAM" --layer beauty=a --done DONE --check "$check" "$@" || code=$?
-  echo "$code" > code
-}
+layers='--layer beauty=a'
 
 begin "binary output is passed on whole, to a reader that's late"
 head -c 100000 /dev/urandom > noise
 piped sh -c 'cat noise; echo END > a' 2> err | { sleep 7; cat > out; }
-code=$(cat code)
 expect_outcome 0 finished
 cmp noise out
 
 begin "a gigabyte with no line break"
 piped sh -c 'head -c 1000000000 /dev/zero; echo END > a' 2> err | wc -c > out
-code=$(cat code)
 expect_outcome 0 finished
 expect_text out 1000000000
 
 begin "the log's reader goes away"
 piped --report err sh -c 'sleep 1; seq 100000; seq 100000 >&2; echo END > a' 2>&1 | true
-[ "$(cat code)" = 0 ] || die "it exited with $(cat code)"
+expect_code 0
 expect_text err '"outcome":"finished"'
 
 begin "the log's disk is full"
@@ -41,7 +34,6 @@ for stream in 1 2; do
   begin "a renderer that's only held up by the reader of stream $stream"
   piped --grace 2s sh -c "echo END > a; echo DONE; sleep 1; seq 100000 >&$stream" 2>&1 \
     | { sleep 6; cat > err; }
-  code=$(cat code)
   expect_outcome 0 finished
 done
 
@@ -49,17 +41,15 @@ begin "a renderer that's held up on one stream while it logs on the other"
 piped --grace 2s sh -c 'echo END > a; echo DONE; sleep 1
   while :; do echo waiting >&2; sleep 0.1; done & seq 100000; kill $!' 2> err \
   | { sleep 6; cat > out; }
-code=$(cat code)
 expect_outcome 0 finished
 
 begin "a renderer that's held up by the reader hasn't stalled"
 piped --stall 1s sh -c 'seq 100000; echo END > a' 2> err | { sleep 4; cat > out; }
-code=$(cat code)
 expect_outcome 0 finished
 
 begin "a hang whose log has no reader"
 piped --grace 1s --report err sh -c 'sleep 1; echo END > a; echo DONE; sleep 50' 2>&1 | true
-[ "$(cat code)" = 0 ] || die "it exited with $(cat code)"
+expect_code 0
 expect_text err '"outcome":"hung_after_success"'
 
 # Like C's stdio, Python holds back what it prints to a pipe until it exits.
@@ -87,4 +77,4 @@ begin "a log that holds up wrapup itself doesn't put off the kill until a layer 
   piped --grace 3s --report err sh -c 'echo END > a; echo DONE
     sleep 6; { echo half; sleep 3; echo END; } > a' 2>&1
 } | { sleep 7; cat > out; }
-[ "$(cat code)" = 0 ] || die "the frame was lost"
+expect_code 0

@@ -3,13 +3,14 @@
 set -eu
 . "$(dirname "$0")/helpers.sh"
 
+layers='--layer beauty=a'
+
 # Starts a renderer, waits for it to make the file pids, and sends wrapup a signal.
 interrupt() {
-  "$PROGRAM" --layer beauty=a --done DONE --check "$check" --report report sh -c "$2" > out 2> err &
+  start_wrapup --report report sh -c "$2" > out 2> err
   wait_for pids
-  kill "-$1" $!
-  code=0
-  wait $! || code=$?
+  kill "-$1" $wrapup_pid
+  wait_for_wrapup
 }
 
 begin "SIGTERM is passed on, and the renderer's last words are relayed"
@@ -38,17 +39,16 @@ for stream in 1 2; do
 while os.read(0, 4096): time.sleep($pause)" < log &
     reader=$!
     eval "exec 3> out 4> err $((stream + 2))> log"
-    "$PROGRAM" --layer beauty=a --done DONE --check "$check" sh -c "
-      trap 'echo > terminated; exit' TERM; yes >&$stream & echo \$! \$\$ > pids; wait" >&3 2>&4 &
+    start_wrapup sh -c "
+      trap 'echo > terminated; exit' TERM; yes >&$stream & echo \$! \$\$ > pids; wait" >&3 2>&4
     wait_for pids
     sleep 0.5
-    kill $!
+    kill $wrapup_pid
     wait_for terminated
     kill $reader
-    code=0
-    wait $! || code=$?
+    wait_for_wrapup
     [ -e terminated ] || die "the renderer didn't get it"
-    [ "$code" = 143 ] || die "expected exit code 143, but got $code"
+    expect_code 143
     expect_gone
   done
 done

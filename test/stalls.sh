@@ -25,12 +25,10 @@ expect_stalled
 expect_output 'tile 1' 'tile 2' 'tile 3' 'tile 4' 'tile 5' 'tile 6'
 
 begin "a failing check that computes, reads and opens its file for writing"
-(
-  check='head -c 5000000 /dev/urandom | cksum; : >> "$1"; exit 1'
-  wrapup --grace 100ms --stall 2s --cpu-allowance 0s sh -c "$done; sleep 20; echo never ended"
-  expect_stalled
-  expect_output DONE
-)
+check='head -c 5000000 /dev/urandom | cksum; : >> "$1"; exit 1'
+wrapup --grace 100ms --stall 2s --cpu-allowance 0s sh -c "$done; sleep 20; echo never ended"
+expect_stalled
+expect_output DONE
 
 begin "a burst of writes to open layers, whose events are slow to collect"
 wrapup --stall 9s sh -c '

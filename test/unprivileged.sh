@@ -91,14 +91,16 @@ for option in --report= --layer=normals=; do
   mkdir -m 0 forbidden
   wrapup "${option}forbidden/file" touch started
   rmdir forbidden
-  [ "$code" = 2 ] && [ ! -e started ] || die "it wasn't refused before the render"
+  expect_code 2
+  [ ! -e started ] || die "it wasn't refused before the render"
   expect_text err 'denied'
 done
 
 # Only /proc can tell that these are open, as on NFS, since b can't be read.
-check='test -s "$1"'
+check_without_reading='test -s "$1"'
 
 begin "an orphan that holds a layer open"
+check=$check_without_reading
 wrapup --grace 1s sh -c "
   touch b; chmod 200 b; (setsid sh -c 'sleep 3; touch survived' 3>> b &)
   $done; sleep 50"
@@ -106,6 +108,7 @@ expect_ended_after_work
 expect_text err 'layer depth: its file is open for writing'
 
 begin "a layer that stays mapped, in a process whose first thread has exited"
+check=$check_without_reading
 wrapup --grace 1s python3 -c '
 import ctypes, os, threading, time
 libc = ctypes.CDLL(None)
