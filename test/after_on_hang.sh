@@ -31,6 +31,12 @@ wrapup --grace 1s --on-hang "$nudge" sh -c "
 expect_outcome 1 incomplete
 expect_text err 'exited with code 70'
 
+begin "a hung renderer that only changes a layer's mode, and fails"
+wrapup --grace 1s --on-hang "$nudge" sh -c "
+  trap 'chmod 400 a; exit 70' USR1; $done; $wait_for_licence"
+expect_outcome 1 incomplete
+expect_text err 'exited with code 70'
+
 begin "a stalled renderer whose last act is to say that it's done"
 wrapup --stall 1s --on-hang 'kill -USR1 "$1"' sh -c "
   trap 'echo DONE; exit 0' USR1; $preview; $wait_for_licence"

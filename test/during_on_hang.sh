@@ -17,6 +17,13 @@ wrapup --grace 1s --on-hang 'kill -USR1 "$1"; sleep 0.5' sh -c "
 expect_outcome 0 hung_after_success
 expect_output DONE dumped
 
+begin "a hung renderer that opens a layer again, and then stalls"
+wrapup --grace 1s --stall 2s --on-hang 'kill -USR1 "$1"; sleep 0.5' sh -c "
+  trap 'echo traced; exec 3>> a' USR1
+  $done; sleep 50 & while :; do wait; done"
+expect_stalled
+expect_output DONE traced traced
+
 # Starts wrapup in the background, on a renderer that hangs, and waits for the command to begin.
 start_traced() {
   start_wrapup --grace 1s "$@" sh -c "

@@ -55,6 +55,14 @@ wrapup sh -c 'echo END > a; echo END > b'
 expect_outcome 1 incomplete
 expect_text err 'layer depth: its file changed during the checks'
 
+begin "a renderer that finds an old success replaced, and then removes the report's folder"
+mkdir reports
+echo '{"outcome":"finished"}' > reports/frame
+wrapup --report reports/frame sh -c "grep -o incomplete reports/frame; rm -r reports; $done"
+expect_outcome 3 finished
+expect_output incomplete DONE
+expect_text err "the report wasn't saved"
+
 begin "a crash"
 wrapup sh -c 'echo END > a; echo END > b; kill -KILL $$'
 expect_outcome 1 incomplete

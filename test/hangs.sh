@@ -16,6 +16,13 @@ begin "a message that comes before the last layer"
 wrapup --grace 1s sh -c 'echo END > a; echo DONE; sleep 3; touch survived; echo END > b; sleep 50'
 expect_ended_after_work
 
+begin "two layers in one file, and a second message on standard error"
+check='grep -qx "$2" "$1"'
+wrapup --layer normals=b --done 'Frame written' --grace 1s sh -c '
+  echo beauty > a; echo depth > b; echo Frame written >&2
+  sleep 3; touch survived; echo normals >> b; sleep 50'
+expect_ended_after_work
+
 begin "a layer that's rewritten with the same bytes and the same time"
 wrapup --grace 2s sh -c "
   $done; cp -p b copy
