@@ -2,13 +2,14 @@
 
 pub type Outcome = finished | hung_after_success | incomplete
 
-// One that ends after `--on-hang` has started may count as `forced` or `stalled` instead.
+// "Was ended" means that wrapup killed it, or that it ended after `--on-hang` began and had done no
+// more work (see `OnHang.judge`).
 pub type Ending =
   | exited(Int)                  // It exited by itself, with this code.
   | crashed(Int)                 // It died of this signal, which wrapup didn't send.
-  | forced                       // It hung, and wrapup killed it and saw all of its processes go.
+  | forced                       // It hung after its work, was ended, and is gone.
   | survived                     // It hung, and some of its processes outlasted the kill.
-  | stalled(has_survived: Bool)  // It showed no sign of life, and wrapup killed it.
+  | stalled(has_survived: Bool)  // It showed no sign of life, and was ended.
   | interrupted                  // wrapup itself was told to stop.
   | lost                         // Its exit status couldn't be collected.
   | not_started(Text)
